@@ -1,0 +1,48 @@
+const header = "chainage_m,potential_mv,marker\n"
+
+fn refusal(text: Str) -> Text {
+  _ = parse(text) catch e { return e.message }
+  "accepted"
+}
+
+test "a row has a reading, a marker, both or neither" {
+  survey = parse("{header}0,-600,KP 0\n1.5,-610,\n2.25,,Valve\n3,,\n,,\n")
+  expect survey.readings
+    == [Reading { at: 0, potential: -600 }, Reading { at: 1500, potential: -610 }]
+  expect survey.markers == Map.of_pairs([("KP 0", 0), ("Valve", 2250)])
+}
+
+test "a spreadsheet's export is read, whatever its order" {
+  survey = parse("\u{feff}Marker, Chainage_m,note,Potential_mV\r\n A , 2 ,wet, -5\r\n,-1,,7\r\n")
+  expect survey.readings
+    == [Reading { at: -1000, potential: 7 }, Reading { at: 2000, potential: -5 }]
+  expect survey.markers == Map.of_pairs([("A", 2000)])
+}
+
+test "what can't be trusted is refused" {
+  expect refusal("") == "there's no chainage_m column"
+  expect refusal("chainage_m,potential_mv\n0,1\n") == "there's no marker column"
+  expect refusal("{header}0,,A\n") == "there are no readings"
+  expect refusal("{header}0,-0.85,\n") == "line 2: the potential must be whole millivolts"
+  expect refusal("{header}0,1,\n{each("", "1+20", "0.0001")},1,\n")
+    == "line 3: the chainage must be in meters, with at most 3 decimals"
+  expect refusal("{header}0,1,A\n1,1,A\n") == "line 3: marker A is repeated"
+  expect refusal("{header}1.5,1,\n0,1,\n1.50,2,\n") == "there are two readings at 1.5 m"
+  expect refusal("{header}0,1,\"A\n") == "line 2: a quote isn't closed"
+}
+
+test "numbers are checked at both ends of their range" {
+  sign = each("", "-")
+  expect refusal("{header}{sign}1000000000,{sign}1000000000,\n") == "accepted"
+  expect refusal("{header}{sign}1000000000.001,0,\n")
+    == "line 2: the chainage is beyond 1,000,000,000 m"
+  expect refusal("{header}0,{sign}1000000001,\n")
+    == "line 2: the potential is beyond 1,000,000,000 mV"
+}
+
+test "a damaged file is read or refused, without a panic" (position: u16, new_byte: u8?) {
+  var input = copy "{header}0,-600,\"KP 0\"\n1.5,-610,\n2.25,,Valve\n".bytes
+  index = Int(position) % input.size
+  if new_byte is some(byte) { input[index] = byte } else { input.truncate(index) }
+  _ = refusal(input.utf8_lossy())
+}
