@@ -7,7 +7,9 @@ pub data Tie { marker: Text, from: Millimeters, to: Millimeters }
 
 pub type Alignment { pub readonly ties: List<Tie> }
   claim @ties.size > 0
-  claim every i in 1..@ties.size { can_follow(@ties[i - 1], @ties[i]) }
+  claim every j in 0..@ties.size {
+    every i in 0..j { can_follow(@ties[i], @ties[j]) }
+  }
 
 pub type Unalignable = no_shared_marker | out_of_order(Text, Text)
 
@@ -17,7 +19,30 @@ fn can_follow(earlier: Tie, later: Tie) -> Bool {
   earlier.from < later.from and earlier.to <= later.to
 }
 
+// The ties are the markers that both surveys have: all of those, and no others.
+pub spec fn are_shared_markers(ties: [Tie], moving: Markers, fixed: Markers) -> Bool {
+  (every tie in ties {
+    moving.get(tie.marker) == tie.from and fixed.get(tie.marker) == tie.to
+  })
+    and every marker, _ in moving {
+      if fixed.has(marker) {
+        any tie in ties { tie.marker == marker }
+      }
+    }
+}
+
+// No rising chainage could put both of some two shared markers in their places.
+pub spec fn have_conflict(moving: Markers, fixed: Markers) -> Bool {
+  any a, a_from in moving {
+    any b, b_from in moving {
+      a_from <= b_from and fixed.get(a) is some(a_to) and fixed.get(b) is some(b_to) and a_to > b_to
+    }
+  }
+}
+
 fn shared_markers(moving: Markers, fixed: Markers) -> List<Tie> {
+  claim are_shared_markers(result, moving, fixed)
+
   var ties = List<Tie>()
   for marker, from in moving {
     if fixed.get(marker) is some(to) { ties.push(Tie { marker, from, to }) }
@@ -27,9 +52,18 @@ fn shared_markers(moving: Markers, fixed: Markers) -> List<Tie> {
 }
 
 pub fn Alignment.new(moving: Markers, fixed: Markers) -> Alignment {
+  claim if succeeds { are_shared_markers(result.ties, moving, fixed) }
+  claim if fails {
+    (every marker, _ in moving { not fixed.has(marker) }) or have_conflict(moving, fixed)
+  }
+
   ties = shared_markers(moving, fixed).sorted_by(tie => tie.from)
   if ties.is_empty() { fail Unalignable.no_shared_marker }
   for i in 1..ties.size {
+    invariant every b in 0..i {
+      every a in 0..b { can_follow(ties[a], ties[b]) }
+    }
+
     if not can_follow(ties[i - 1], ties[i]) {
       fail Unalignable.out_of_order(ties[i - 1].marker, ties[i].marker)
     }
@@ -40,6 +74,8 @@ pub fn Alignment.new(moving: Markers, fixed: Markers) -> Alignment {
 
 fn stretch(before: Tie, after: Tie, at: Millimeters) -> Millimeters {
   require before.from <= at < after.from, before.to <= after.to
+  claim before.to <= result <= after.to
+  claim if at == before.from { result == before.to }
 
   along = (after.to - before.to).mul_div(at - before.from, after.from - before.from, :half_up)
     else panic("a part of a distance is no longer than the whole")
@@ -49,6 +85,15 @@ fn stretch(before: Tie, after: Tie, at: Millimeters) -> Millimeters {
 // Returns where a chainage of the moving survey is on the fixed one. Beyond the outermost shared
 // markers there's nothing to stretch toward, so distances from them are kept.
 pub fn Alignment.place(self, at: Millimeters) -> Millimeters {
+  // Nothing is carried past a shared marker, in either direction.
+  claim every tie in @ties {
+    if tie.from <= at { tie.to <= result }
+  }
+
+  claim every tie in @ties {
+    if at <= tie.from { result <= tie.to }
+  }
+
   passed = @ties.partition_point(tie => tie.from <= at)
   if passed == 0 { return @ties[0].to - (@ties[0].from - at) }
 
@@ -56,4 +101,15 @@ pub fn Alignment.place(self, at: Millimeters) -> Millimeters {
   if passed == @ties.size { return before.to + (at - before.from) }
 
   stretch(before, @ties[passed], at)
+}
+
+pub proof fn shared_markers_land_exactly(moving: Markers, fixed: Markers, marker: Text) {
+  claim if moving.get(marker) is some(from) and fixed.get(marker) is some(to) {
+    (Alignment(moving, fixed).place(from) catch _ { to }) == to
+  }
+}
+
+pub proof fn chainage_never_decreases(alignment: Alignment, a: Millimeters, b: Millimeters) {
+  require a <= b
+  claim alignment.place(a) <= alignment.place(b)
 }
