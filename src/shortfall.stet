@@ -1,0 +1,144 @@
+// Compares the off potentials with the native ones, and finds the stretches that fall short.
+import ./trace { Point, Trace }
+import ./units { Millimeters, Millivolts }
+
+pub const required_shift: Millivolts = 100
+
+// An off reading, with the native trace's point at the same chainage if it has one.
+pub data Pair { off: Point, native: Point? }
+
+pub type Verdict = protected | short | unknown
+
+// A run of neighboring pairs. `first` and `last` are the indexes of its ends, which it includes.
+pub data Run { first: Size, last: Size }
+
+pub data Stretch { from: Millimeters, to: Millimeters }
+pub data Shortfall { stretch: Stretch, least_shift: Millivolts }
+
+pub fn pair_up(off: Trace, native: Trace) -> List<Pair> {
+  claim result.size == off.points.size
+  claim every i, point in off.points {
+    result[i].off == point and result[i].native == native.point_at(point.at)
+  }
+
+  off.points.map(point => Pair { off: point, native: native.point_at(point.at) })
+}
+
+// Protection drives the pipe negative, so a move the other way is a negative shift.
+fn Pair.shift(self) -> Millivolts? { (try @native).potential - @off.potential }
+
+pub fn Pair.verdict(self) -> Verdict {
+  claim (result is :unknown) == (@native is none)
+  claim if @native is some(native) {
+    (result is :short) == (native.potential - @off.potential < 100)
+  }
+
+  shift = @shift() else return :unknown
+  if shift < required_shift { :short } else { :protected }
+}
+
+fn has_gap_between(a: Pair, b: Pair) -> Bool {
+  a.off.section != b.off.section or a.native?.section != b.native?.section
+}
+
+// Returns the longest runs of pairs that have this verdict and no gap among them.
+pub fn runs_of(verdict: Verdict, pairs: [Pair]) -> List<Run> {
+  claim are_runs_of(verdict, pairs, pairs.size, result)
+
+  var runs = List<Run>()
+  for i, pair in pairs {
+    invariant are_runs_of(verdict, pairs, i, runs)
+
+    if pair.verdict() != verdict { continue }
+
+    if runs.last() is some(run) and run.last == i - 1 and not has_gap_between(pairs[i - 1], pair) {
+      runs[runs.size - 1].last = i
+    } else {
+      runs.push(Run { first: i, last: i })
+    }
+  }
+
+  runs
+}
+
+spec fn are_runs_of(verdict: Verdict, pairs: [Pair], done: Int, runs: [Run]) -> Bool {
+  done <= pairs.size
+    and (every run in runs { run.first <= run.last < done })
+    // A pair is in a run exactly when it has the verdict.
+    and (every run in runs {
+      every i in run.first..=run.last { pairs[i].verdict() == verdict }
+    })
+    and (every i in 0..done {
+      if pairs[i].verdict() == verdict {
+        any run in runs { run.first <= i <= run.last }
+      }
+    })
+    // Runs never overlap.
+    and (every j in 0..runs.size {
+      every i in 0..j { runs[i].last < runs[j].first }
+    })
+    // No run crosses a gap.
+    and (every run in runs {
+      every i in run.first..=run.last { are_in_one_section(pairs[run.first], pairs[i]) }
+    })
+    // Only a gap keeps two runs that touch from being one.
+    and (every i in 1..runs.size {
+      if runs[i - 1].last + 1 == runs[i].first {
+        not are_in_one_section(pairs[runs[i - 1].last], pairs[runs[i].first])
+      }
+    })
+}
+
+spec fn are_in_one_section(a: Pair, b: Pair) -> Bool {
+  a.off.section == b.off.section and match (a.native, b.native) {
+    (some(x), some(y)) => x.section == y.section
+    (none, none) => true
+    else => false
+  }
+}
+
+fn Run.stretch(self, pairs: [Pair]) -> Stretch {
+  Stretch { from: pairs[@first].off.at, to: pairs[@last].off.at }
+}
+
+fn Run.shortfall(self, pairs: [Pair]) -> Shortfall {
+  least_shift = pairs[@first..=@last].filter_map(pair => pair.shift()).min()
+    else panic("a reading that falls short has a shift")
+  Shortfall { stretch: @stretch(pairs), least_shift }
+}
+
+// Returns the stretches to shade. Each goes from its first short reading to its last.
+pub fn shortfalls(pairs: [Pair]) -> List<Shortfall> {
+  // This is by chainage, as the engineer sees it, where the claim on `runs_of` is by index.
+  claim if is_rising(pairs) {
+    every pair in pairs {
+      (pair.verdict() is :short)
+        == any found in result { found.stretch.from <= pair.off.at <= found.stretch.to }
+    }
+  }
+
+  claim if is_rising(pairs) {
+    every j in 0..result.size {
+      every i in 0..j { result[i].stretch.to < result[j].stretch.from }
+    }
+  }
+
+  runs_of(:short, pairs).map(run => run.shortfall(pairs))
+}
+
+pub spec fn is_rising(pairs: [Pair]) -> Bool {
+  every j in 0..pairs.size {
+    every i in 0..j { pairs[i].off.at < pairs[j].off.at }
+  }
+}
+
+// Returns the stretches of off readings that have no native potential to compare with.
+pub fn unknown_stretches(pairs: [Pair]) -> List<Stretch> {
+  claim every pair in pairs {
+    if is_rising(pairs) and pair.native is none {
+      any stretch in result { stretch.from <= pair.off.at <= stretch.to }
+    }
+  }
+
+  runs_of(:unknown, pairs).map(run => run.stretch(pairs))
+}

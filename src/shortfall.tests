@@ -1,0 +1,36 @@
+fn pair(at: Int, shift: Int?, off_section: Int = 0, native_section: Int = 0) -> Pair {
+  Pair {
+    off: Point { at, potential: -800, section: off_section },
+    native: shift.map(by => Point { at, potential: -800 + by, section: native_section }),
+  }
+}
+
+fn shaded(pairs: [Pair]) -> List<(Int, Int, Int)> {
+  shortfalls(pairs).map(found => (found.stretch.from, found.stretch.to, found.least_shift))
+}
+
+test "99 mV is short and 100 mV isn't" {
+  expect shaded([pair(0, 100), pair(1, 99), pair(2, 100)]) == [(1, 1, 99)]
+}
+
+test "a large shift in the wrong direction is short" {
+  expect shaded([pair(0, -150)]) == [(0, 0, -150)]
+}
+
+test "a stretch takes in all its neighbors, and keeps their worst shift" {
+  expect shaded([pair(0, 90), pair(1, 40), pair(2, 80), pair(3, 120), pair(4, 70), pair(5, 75)])
+    == [(0, 2, 40), (4, 5, 70)]
+}
+
+test "a gap in either survey ends a stretch" {
+  expect shaded([pair(0, 10), pair(1, 20, off_section: 1)]) == [(0, 0, 10), (1, 1, 20)]
+  expect shaded([pair(0, 10), pair(1, 20, native_section: 1)]) == [(0, 0, 10), (1, 1, 20)]
+}
+
+test "readings with no native potential are set apart" {
+  pairs = [pair(0, 10), pair(1, none), pair(2, none), pair(3, 20)]
+  expect shaded(pairs) == [(0, 0, 10), (3, 3, 20)]
+  expect unknown_stretches(pairs) == [Stretch { from: 1, to: 2 }]
+}
+
+expect shaded([]) == []
