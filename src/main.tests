@@ -17,9 +17,48 @@ fn with_surveys(scene: fn()) {
   )
 }
 
-test "reads the three surveys" with scenarios {
+test "finds the stretch that falls short" with scenarios {
   with_surveys(() => {
-    expect run_command(surveys) == CommandResult { stdout: "3 readings\n".repeat(3) }
+    expect run_command(surveys) == CommandResult { stdout: "at 6 m\n" }
+  })
+}
+
+test "reports markers that aren't shared" with scenarios {
+  with_surveys(() => {
+    write_file("native.csv", "{header}0,-600,A\n10,-600,Old post\n12,-600,\n")
+    result = run_command(surveys)
+    expect result.exit_code == 0
+    expect result.stderr.lines() == [
+      "shift-profile: marker Old post at 10 m is only in the native survey",
+      "shift-profile: marker B at 12 m is only in the on and off surveys",
+    ]
+  })
+}
+
+test "--gap decides which readings have a native potential" with scenarios {
+  with_surveys(() => {
+    write_file("native.csv", "{header}0,-600,A\n10.001,-600,B\n")
+    expect run_command(surveys).stderr
+      == "shift-profile: the shift is unknown at 6 m, where there's no native potential\n"
+    expect run_command("{surveys} --gap 10.001").stderr == ""
+    expect run_command("{surveys} --gap 0").exit_code == 2
+  })
+}
+
+test "refuses surveys that can't be aligned" with scenarios {
+  with_surveys(() => {
+    write_file("native.csv", "{header}0,-600,B\n10,-600,A\n")
+    expect run_command(surveys) == CommandResult {
+      exit_code: 1,
+      stderr: "shift-profile: can't align the native survey with this year's: "
+        + "markers B and A aren't in the same order in both\n",
+    }
+
+    write_file("on.csv", "{header}0,-900,\n")
+    expect run_command(surveys) == CommandResult {
+      exit_code: 1,
+      stderr: "shift-profile: can't align the on survey with the off survey: they share no marker\n",
+    }
   })
 }
 

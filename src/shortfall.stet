@@ -27,11 +27,14 @@ pub fn pair_up(off: Trace, native: Trace) -> List<Pair> {
 // Protection drives the pipe negative, so a move the other way is a negative shift.
 fn Pair.shift(self) -> Millivolts? { (try @native).potential - @off.potential }
 
-pub fn Pair.verdict(self) -> Verdict {
-  claim (result is :unknown) == (@native is none)
-  claim if @native is some(native) {
-    (result is :short) == (native.potential - @off.potential < 100)
-  }
+// The rule as SPEC.md gives it, in exact arithmetic.
+pub spec fn due_verdict(pair: Pair) -> Verdict {
+  native = pair.native else return :unknown
+  if native.potential - pair.off.potential < 100 { :short } else { :protected }
+}
+
+fn Pair.verdict(self) -> Verdict {
+  claim result == due_verdict(self)
 
   shift = @shift() else return :unknown
   if shift < required_shift { :short } else { :protected }
@@ -66,10 +69,10 @@ spec fn are_runs_of(verdict: Verdict, pairs: [Pair], done: Int, runs: [Run]) -> 
     and (every run in runs { run.first <= run.last < done })
     // A pair is in a run exactly when it has the verdict.
     and (every run in runs {
-      every i in run.first..=run.last { pairs[i].verdict() == verdict }
+      every i in run.first..=run.last { due_verdict(pairs[i]) == verdict }
     })
     and (every i in 0..done {
-      if pairs[i].verdict() == verdict {
+      if due_verdict(pairs[i]) == verdict {
         any run in runs { run.first <= i <= run.last }
       }
     })
@@ -112,7 +115,7 @@ pub fn shortfalls(pairs: [Pair]) -> List<Shortfall> {
   // This is by chainage, as the engineer sees it, where the claim on `runs_of` is by index.
   claim if is_rising(pairs) {
     every pair in pairs {
-      (pair.verdict() is :short)
+      (due_verdict(pair) is :short)
         == any found in result { found.stretch.from <= pair.off.at <= found.stretch.to }
     }
   }

@@ -1,0 +1,91 @@
+import ./survey { Reading }
+
+fn walk(readings: [(Int, Int)], markers: [(Text, Int)]) -> Survey {
+  Survey {
+    readings: readings.map(((at, potential)) => Reading { at, potential }),
+    markers: Map.of_pairs(markers),
+  }
+}
+
+fn shaded(profile: Profile) -> List<(Int, Int)> {
+  profile.shortfalls.map(found => (found.stretch.from, found.stretch.to))
+}
+
+test "the shift is taken after alignment" {
+  // The native dip at 5 belongs at 10, where the off reading would otherwise pass.
+  native = walk([(0, -600), (5, -700), (10, -600)], [("A", 0), ("B", 10)])
+  current = walk([(0, -750), (10, -750), (20, -750)], [("A", 0), ("B", 20)])
+  expect shaded(Profile(Surveys { native, on: current, off: current }, 10)) == [(10, 10)]
+}
+
+test "the on survey is aligned to the off one, and lends it markers" {
+  native = walk([(0, -600), (30, -600)], [("A", 0), ("B", 30)])
+  on = walk([(0, -900), (10, -900), (20, -900)], [("A", 0), ("B", 10), ("C", 20)])
+  off = walk([(0, -800)], [("A", 0), ("C", 40)])
+  profile = Profile(Surveys { native, on, off }, 100)
+  expect profile.on.points.map(point => point.at) == [0, 20, 40]
+  expect profile.native.points.map(point => point.at) == [0, 20]
+  expect profile.posts == [
+    Post { name: "A", at: 0, found_in: [:native, :on, :off] },
+    Post { name: "B", at: 20, found_in: [:native, :on] },
+    Post { name: "C", at: 40, found_in: [:on, :off] },
+  ]
+  expect profile.posts.map(post => post.is_shared()) == [true, true, false]
+}
+
+test "a marker in one survey is listed, and moves nothing" (kind: Kind, at: i8) {
+  plain = Surveys {
+    native: walk([(0, -600), (5, -700), (10, -600)], [("A", 0), ("B", 10)]),
+    on: walk([(1, -900), (9, -900), (22, -900)], [("A", 1), ("B", 22)]),
+    off: walk([(0, -750), (10, -750), (20, -750)], [("A", 0), ("B", 20)]),
+  }
+
+  var marked = copy plain
+  match kind {
+    :native => marked.native.markers["lone"] = at
+    :on => marked.on.markers["lone"] = at
+    :off => marked.off.markers["lone"] = at
+  }
+
+  var profile = Profile(marked, 20)
+  expect profile.posts.filter(post => not post.is_shared()).map(post => (post.name, post.found_in))
+    == [("lone", [kind])]
+  profile.posts.retain(post => post.is_shared())
+  expect profile == Profile(plain, 20)
+}
+
+// What the surveys found at one step along the line.
+type Level = Int where 0 <= it <= 3
+type Step { native: Level?, off: Level? }
+
+// The native survey is walked with a wheel that reads half the distance, from another zero. The
+// model works in steps along the ground, and in sixths of a millivolt.
+test "shading matches a plain model" (steps: List<Step>) {
+  line = [Step { native: 0, off: 0 }] + steps
+  var native = List<(Int, Int)>(), off = List<(Int, Int)>()
+  for i, step in line {
+    if step.native is some(level) { native.push((i, -600 - level)) }
+    if step.off is some(level) { off.push((i, -700 - level)) }
+  }
+
+  // A gap is more than 3 steps in the native survey, and more than 1 in the off survey.
+  var expected = List<(Int, Int)>()
+  for (i, potential) in off {
+    (a, from) = native.last_where(((at, _)) => at <= i) else continue
+    (b, to) = native.first_where(((at, _)) => at >= i) else continue
+    if b - a > 3 { continue }
+
+    sixths = if a == b { 6 * from } else { 6 * (from * (b - i) + to * (i - a)) / (b - a) }
+    if sixths - 6 * potential >= 600 { continue }
+
+    if expected.last() is some((start, end)) and end == 20 * (i - 1) {
+      expected[expected.size - 1] = (start, 20 * i)
+    } else {
+      expected.push((20 * i, 20 * i))
+    }
+  }
+
+  current = walk(off.map(((i, mv)) => (20 * i, mv)), [("A", 0), ("B", 20 * line.size)])
+  before = walk(native.map(((i, mv)) => (7 + 10 * i, mv)), [("A", 7), ("B", 7 + 10 * line.size)])
+  expect shaded(Profile(Surveys { native: before, on: current, off: current }, 30)) == expected
+}

@@ -1,0 +1,34 @@
+// The words for what the engineer should know about the surveys.
+import ./profile { Misaligned, Post, Profile }
+import ./shortfall { Stretch }
+import ./units { in_meters }
+
+pub fn describe_stretch(stretch: Stretch) -> Text {
+  if stretch.from == stretch.to { return "at {in_meters(stretch.from)} m" }
+  "from {in_meters(stretch.from)} to {in_meters(stretch.to)} m"
+}
+
+pub fn describe_post(post: Post) -> Text {
+  place = "marker {post.name} at {in_meters(post.at)} m"
+  if post.is_shared() { return place }
+
+  surveys = if post.found_in.size == 1 { "survey" } else { "surveys" }
+  "{place} is only in the {post.found_in.map(kind => kind.name).join(" and ")} {surveys}"
+}
+
+pub fn describe_misaligned(failure: Misaligned) -> Text {
+  other = if failure.survey is :native { "this year's" } else { "the off survey" }
+  why = match failure.reason {
+    :no_shared_marker => "they share no marker"
+    :out_of_order(a, b) => "markers {a} and {b} aren't in the same order in both"
+  }
+
+  "can't align the {failure.survey.name} survey with {other}: {why}"
+}
+
+pub fn warnings(profile: Profile) -> List<Text> {
+  profile.posts.filter(post => not post.is_shared()).map(describe_post)
+    + profile.unknown.map(stretch => {
+      "the shift is unknown {describe_stretch(stretch)}, where there's no native potential"
+    })
+}
