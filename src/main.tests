@@ -1,5 +1,5 @@
 // These tests run the real main on a simulated machine.
-import server/scenarios { CommandResult, run_command, write_file }
+import server/scenarios { CommandResult, check_all_or_nothing, read_file, run_command, write_file }
 
 const header = "chainage_m,potential_mv,marker\n"
 const surveys = "--native native.csv --on on.csv --off off.csv"
@@ -17,9 +17,24 @@ fn with_surveys(scene: fn()) {
   )
 }
 
-test "finds the stretch that falls short" with scenarios {
+test "prints the picture, or saves the same one" with scenarios {
   with_surveys(() => {
-    expect run_command(surveys) == CommandResult { stdout: "at 6 m\n" }
+    printed = run_command(surveys)
+    expect printed.exit_code == 0 and printed.stderr == "" and printed.stdout.starts_with("<svg ")
+    expect run_command("{surveys} -o profile.svg") == CommandResult {}
+    expect read_file("profile.svg") == printed.stdout
+    expect run_command("{surveys} -o nowhere/profile.svg").exit_code == 3
+  })
+}
+
+test "a picture is saved whole or not at all" with scenarios {
+  with_surveys(() => check_all_or_nothing("{surveys} -o profile.svg"))
+}
+
+test "never saves over a survey" with scenarios {
+  with_surveys(() => {
+    expect run_command("{surveys} -o ./{each("native", "on", "off")}.csv")
+      == CommandResult { exit_code: 2, stderr: "shift-profile: --out is one of the surveys\n" }
   })
 }
 

@@ -3,5 +3,5 @@
 set -eu
 
 printf 'chainage_m,potential_mv,marker\n0,-600,A\n5,-600,B\n' > survey.csv
-"$PROGRAM" --native survey.csv --on survey.csv --off survey.csv | grep -q 'from 0 to 5 m'
+"$PROGRAM" --native survey.csv --on survey.csv --off survey.csv | grep -q '</svg>'
 "$PROGRAM" --help | grep -q usage

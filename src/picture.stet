@@ -1,0 +1,159 @@
+// Draws a profile as SVG.
+import markup
+import shading { Rgb }
+import ./axis { Axis }
+import ./palette { css }
+import ./profile { Profile }
+import ./shortfall { required_shift }
+import ./trace { Point, Trace }
+import ./units { Millivolts, in_meters }
+
+// In pixels. The heading and the legend need the least of these.
+pub type Width = Int where 900 <= it <= 1_000_000
+
+const height = 660
+const left = 84
+const right_margin = 44
+const top = 112
+const bottom = 500
+
+// More negative potentials are higher up, as is usual for these surveys.
+data Plot { x: Axis, y: Axis }
+
+// How a trace is drawn. `lift` draws it that much more negative than it is.
+data Pen {
+  id: Text,
+  label: Text,
+  color: Rgb,
+  width: F64,
+  dashes: Text = "none",
+  lift: Millivolts = 0,
+}
+
+const on_pen = Pen { id: "on", label: "On", color: palette.on, width: 1.3 }
+const off_pen = Pen { id: "off", label: "Instant off", color: palette.off, width: 1.7 }
+const native_pen = Pen { id: "native", label: "Native, aligned", color: palette.native, width: 1.3 }
+
+const criterion_pen = Pen {
+  id: "criterion",
+  label: "{required_shift} mV from native",
+  color: palette.criterion,
+  width: 1,
+  dashes: "5 4",
+  lift: required_shift,
+}
+
+fn px(value: F64) -> Text { value.to_fixed(2).without_trailing_zeros() }
+
+// The values get a margin of at least 1, so that even a single one has an axis.
+fn axis_around(values: [Int], margin_share: Int, start: Int, end: Int) -> Axis {
+  (some(low), some(high)) = (values.min(), values.max()) else panic("a survey has readings")
+  margin = (high - low) / margin_share + 1
+  Axis { low: low - margin, high: high + margin, start, end }
+}
+
+fn Plot.new(profile: Profile, width: Width) -> Plot {
+  var chainages = profile.posts.map(post => post.at), potentials = List<Millivolts>()
+  for points in [profile.native.points[..], profile.on.points[..], profile.off.points[..]] {
+    chainages.append(points.map(point => point.at))
+    potentials.append(points.map(point => point.potential))
+  }
+
+  potentials.append(profile.native.points.map(point => point.potential - criterion_pen.lift))
+  Plot {
+    x: axis_around(chainages, 100, left, width - right_margin),
+    y: axis_around(potentials, 16, top, bottom),
+  }
+}
+
+fn Plot.grid(self) -> Html {
+  var lines = List<Html>(), labels = List<Html>()
+  for potential in @y.ticks(32) {
+    y = px(@y.pixel(potential))
+    lines.push("<line x1='{left}' y1='{y}' x2='{@x.end}' y2='{y}'/>\n")
+    labels.push("<text x='{left - 8}' y='{y}' dy='4' text-anchor='end'>{potential}</text>\n")
+  }
+
+  for at in @x.ticks(90) {
+    x = px(@x.pixel(at))
+    lines.push("<line x1='{x}' y1='{top}' x2='{x}' y2='{bottom}'/>\n")
+    labels.push("<text x='{x}' y='{bottom + 17}' text-anchor='middle'>{in_meters(at)}</text>\n")
+  }
+
+  """
+    <g id='grid' stroke='#e4e6ea'>
+    {lines}</g>
+    <rect x='{left}' y='{top}' width='{@x.end - left}' height='{bottom - top}' fill='none' stroke='#9aa0aa'/>
+    <g id='scales' fill='#4b525e'>
+    {labels}<text x='{(left + @x.end) / 2}' y='{bottom + 36}' text-anchor='middle'>Chainage (m)</text>
+    <text transform='translate(22 {(top + bottom) / 2}) rotate(-90)' text-anchor='middle'>Potential (mV), more negative upward</text>
+    </g>
+    """
+}
+
+// Keeps the first, lowest, highest and last points of each column of pixels. That draws the same
+// line, spikes included, in a file whose size doesn't grow with the survey.
+fn Plot.thin(self, points: [Point]) -> List<Point> {
+  var kept = List<Point>()
+  for column in points.chunks_by(point => @x.pixel(point.at).floor()) {
+    lowest = column.find_min_by(point => point.potential) else panic("a chunk isn't empty")
+    highest = column.find_max_by(point => point.potential) else panic("a chunk isn't empty")
+    var indexes = [0, lowest, highest, column.size - 1].sorted()
+    indexes.dedup()
+    for i in indexes { kept.push(column[i]) }
+  }
+
+  kept
+}
+
+fn Plot.trace(self, trace: Trace, pen: Pen) -> Html {
+  var path = ""
+  for section in trace.points.chunks_by(point => point.section) {
+    corners = @thin(section).map(point => {
+      "{px(@x.pixel(point.at))},{px(@y.pixel(point.potential - pen.lift))}"
+    })
+
+    path.add("M{corners.join(" ")}")
+
+    // A reading between two gaps would otherwise draw nothing.
+    if section.size == 1 { path.add("m-1,0h2") }
+  }
+
+  "<g id='{pen.id}'>{pen.stroke(path)}</g>\n"
+}
+
+fn Pen.stroke(self, path: Str) -> Html {
+  """
+    <path d='{path}' fill='none' stroke='{css(@color)}' stroke-width='{px(@width)}' stroke-dasharray='{@dashes}' stroke-linejoin='round' stroke-linecap='round'/>
+    """
+}
+
+fn legend() -> Html {
+  var entries = List<Html>(), x = left
+  for pen in [on_pen, off_pen, criterion_pen, native_pen] {
+    entries.push("{pen.stroke("M{x},80h24")}<text x='{x + 30}' y='84'>{pen.label}</text>\n")
+    x += 48 + 6 * pen.label.size
+  }
+
+  "<g id='legend'>\n{entries}</g>"
+}
+
+pub fn draw(profile: Profile, width: Width) -> Text {
+  plot = Plot(profile, width)
+  traces = [
+    plot.trace(profile.native, criterion_pen),
+    plot.trace(profile.native, native_pen),
+    plot.trace(profile.on, on_pen),
+    plot.trace(profile.off, off_pen),
+  ]
+  svg: Html = """
+    <svg xmlns='http://www.w3.org/2000/svg' width='{width}' height='{height}' viewBox='0 0 {width} {height}' font-family='Helvetica, Arial, sans-serif' font-size='12' fill='#1d222b'>
+    <rect width='{width}' height='{height}' fill='#ffffff'/>
+    <text x='{left}' y='34' font-size='20' font-weight='bold'>Polarization shift profile</text>
+    {legend()}
+    {plot.grid()}
+    {traces}</svg>
+
+    """
+  svg.xml()
+}
