@@ -4,12 +4,13 @@ import shading { Rgb }
 import ./axis { Axis }
 import ./palette { css }
 import ./profile { Profile }
-import ./shortfall { required_shift }
+import ./report
+import ./shortfall { Shortfall, Stretch, required_shift }
 import ./trace { Point, Trace }
 import ./units { Millivolts, in_meters }
 
 // In pixels. The heading and the legend need the least of these.
-pub type Width = Int where 900 <= it <= 1_000_000
+pub type Width = Int where 1000 <= it <= 1_000_000
 
 const height = 660
 const left = 84
@@ -128,11 +129,48 @@ fn Pen.stroke(self, path: Str) -> Html {
     """
 }
 
+// A band's outline is stroked too, so that a stretch of one reading shows as a hairline.
+fn Plot.band(self, stretch: Stretch, from_y: Int, to_y: Int) -> Text {
+  "M{px(@x.pixel(stretch.from))},{from_y}H{px(@x.pixel(stretch.to))}V{to_y}H{px(@x.pixel(stretch.from))}Z"
+}
+
+fn shaded(path: Str, least_shift: Millivolts) -> Html {
+  shade = palette.shade(least_shift)
+  color = css(shade.rgb())
+  "<path d='{path}' fill='{color}' stroke='{color}' opacity='{px(shade.a)}'/>"
+}
+
+fn hatched(path: Str) -> Html {
+  "<path d='{path}' fill='url(#hatch)' stroke='#b9bec7' stroke-width='0.6'/>"
+}
+
+// The solid tab above the band lets a narrow stretch be found on a long line.
+fn Plot.shortfall(self, found: Shortfall) -> Html {
+  color = css(palette.shade(found.least_shift).rgb())
+  """
+    <g class='shortfall'><title>Short {report.describe_stretch(found.stretch)}, least shift {found.least_shift} mV</title>{shaded(@band(found.stretch, top, bottom), found.least_shift)}<path d='{@band(found.stretch, top - 7, top - 4)}' fill='{color}' stroke='{color}' stroke-width='3'/></g>
+
+    """
+}
+
+fn Plot.unknown(self, stretch: Stretch) -> Html {
+  """
+    <g class='unknown'><title>Shift unknown {report.describe_stretch(stretch)}</title>{hatched(@band(stretch, top, bottom))}</g>
+
+    """
+}
+
 fn legend() -> Html {
+  var keys =
+    [on_pen, off_pen, criterion_pen, native_pen].map(pen => (pen.stroke("M0,0h24"), pen.label))
+  scale = [(0, 99), (8, 50), (16, 0)].map(((x, shift)) => shaded("M{x},-6h7v12h-7Z", shift))
+  keys.push((Html.join(scale), "Short (redder is worse)"))
+  keys.push((hatched("M0,-6h24v12h-24Z"), "Shift unknown"))
+
   var entries = List<Html>(), x = left
-  for pen in [on_pen, off_pen, criterion_pen, native_pen] {
-    entries.push("{pen.stroke("M{x},80h24")}<text x='{x + 30}' y='84'>{pen.label}</text>\n")
-    x += 48 + 6 * pen.label.size
+  for (symbol, label) in keys {
+    entries.push("<g transform='translate({x} 80)'>{symbol}<text x='30' y='4'>{label}</text></g>\n")
+    x += 50 + 6 * label.size
   }
 
   "<g id='legend'>\n{entries}</g>"
@@ -140,6 +178,10 @@ fn legend() -> Html {
 
 pub fn draw(profile: Profile, width: Width) -> Text {
   plot = Plot(profile, width)
+
+  // The worst stretches are drawn last, so that they're on top where several share a pixel.
+  bands = profile.unknown.map(stretch => plot.unknown(stretch))
+    + profile.shortfalls.sorted_by(found => -found.least_shift).map(found => plot.shortfall(found))
   traces = [
     plot.trace(profile.native, criterion_pen),
     plot.trace(profile.native, native_pen),
@@ -148,11 +190,13 @@ pub fn draw(profile: Profile, width: Width) -> Text {
   ]
   svg: Html = """
     <svg xmlns='http://www.w3.org/2000/svg' width='{width}' height='{height}' viewBox='0 0 {width} {height}' font-family='Helvetica, Arial, sans-serif' font-size='12' fill='#1d222b'>
+    <defs><pattern id='hatch' width='6' height='6' patternUnits='userSpaceOnUse' patternTransform='rotate(45)'><path d='M3,0v6' stroke='#b9bec7'/></pattern></defs>
     <rect width='{width}' height='{height}' fill='#ffffff'/>
     <text x='{left}' y='34' font-size='20' font-weight='bold'>Polarization shift profile</text>
+    <text x='{left}' y='56' font-size='13' fill='#4b525e'>{report.summary(profile)}</text>
     {legend()}
     {plot.grid()}
-    {traces}</svg>
+    {bands}{traces}</svg>
 
     """
   svg.xml()

@@ -11,6 +11,10 @@ fn walk(rows: Str) -> survey.Survey {
   survey.parse("chainage_m,potential_mv,marker\n{rows}") catch e { panic("{e.message}") }
 }
 
+fn titles(svg: Str) -> List<Text> {
+  svg.split_text("<title>").list()[1..].map(rest => "{rest.cut('<').0}")
+}
+
 test "a trace is broken at its gaps, and a lone reading still shows" {
   trace = Trace(walk("0,-600,\n0.01,-610,\n0.05,-620,\n0.1,-630,\n0.11,-640,"), 10)
   expect unit_plot.trace(trace, off_pen)
@@ -36,7 +40,35 @@ test "thinning keeps each column's ends and extremes" {
 
 test "a single reading makes a picture" {
   one = walk("0,-600,A")
-  svg = draw(Profile(Surveys { native: one, on: one, off: one }, 10), 900)
+  svg = draw(Profile(Surveys { native: one, on: one, off: one }, 10), 1000)
   expect svg.starts_with("<svg ") and svg.ends_with("</svg>\n")
   expect not svg.contains("NaN") and not svg.contains("inf")
+}
+
+test "a band covers just its stretch, from the top of the plot to the bottom" {
+  found = Shortfall { stretch: Stretch { from: 20, to: 45 }, least_shift: 0 }
+  expect unit_plot.shortfall(found)
+    .text()
+    .contains("d='M20,112H45V500H20Z' fill='#d01c1f' stroke='#d01c1f' opacity='0.5'")
+}
+
+test "short and unknown stretches are drawn and summed up" {
+  native = walk("0,-600,A\n3,-600,")
+  off = walk("0,-690,A\n1,-650,\n2,-700,\n3,-699,\n4,-900,")
+  svg = draw(Profile(Surveys { native, on: off, off }, 10_000), 1000)
+  expect titles(svg).filter(title => title.starts_with("Sh")) == [
+    "Shift unknown at 4 m",
+    "Short at 3 m, least shift 99 mV",
+    "Short from 0 to 1 m, least shift 50 mV",
+  ]
+  expect svg.contains(
+    "2 stretches are short of a 100 mV shift. The worst, from 0 to 1 m, falls to 50 mV. "
+      + "The shift is unknown in 1 stretch."
+  )
+}
+
+test "a protected line has no shading" {
+  off = walk("0,-700,A")
+  svg = draw(Profile(Surveys { native: walk("0,-600,A"), on: off, off }, 10), 1000)
+  expect svg.contains(">No known shift is under 100 mV.<") and not svg.contains("shortfall")
 }

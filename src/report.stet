@@ -1,6 +1,6 @@
 // The words for what the engineer should know about the surveys.
 import ./profile { Misaligned, Post, Profile }
-import ./shortfall { Stretch }
+import ./shortfall { Stretch, required_shift }
 import ./units { in_meters }
 
 pub fn describe_stretch(stretch: Stretch) -> Text {
@@ -31,4 +31,23 @@ pub fn warnings(profile: Profile) -> List<Text> {
     + profile.unknown.map(stretch => {
       "the shift is unknown {describe_stretch(stretch)}, where there's no native potential"
     })
+}
+
+pub fn summary(profile: Profile) -> Text {
+  var sentences = List<Text>()
+  if profile.shortfalls.min_by(found => found.least_shift) is some(worst) {
+    count = profile.shortfalls.size.with_noun("stretch is", "stretches are")
+    sentences.push("{count} short of a {required_shift} mV shift.")
+    sentences.push("The worst, {describe_stretch(worst.stretch)}, falls to {worst.least_shift} mV.")
+  } else {
+    sentences.push("No known shift is under {required_shift} mV.")
+  }
+
+  if not profile.unknown.is_empty() {
+    sentences.push(
+      "The shift is unknown in {profile.unknown.size.with_noun("stretch", "stretches")}."
+    )
+  }
+
+  sentences.join(" ")
 }
