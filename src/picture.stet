@@ -3,20 +3,23 @@ import markup
 import shading { Rgb }
 import ./axis { Axis }
 import ./palette { css }
-import ./profile { Profile }
+import ./profile { Post, Profile }
 import ./report
 import ./shortfall { Shortfall, Stretch, required_shift }
 import ./trace { Point, Trace }
 import ./units { Millivolts, in_meters }
 
 // In pixels. The heading and the legend need the least of these.
-pub type Width = Int where 1000 <= it <= 1_000_000
+pub type Width = Int where 1100 <= it <= 1_000_000
 
 const height = 660
 const left = 84
 const right_margin = 44
 const top = 112
 const bottom = 500
+const marker_rail = 552
+const marker_label_spacing = 18.0
+const max_label_chars = 18
 
 // More negative potentials are higher up, as is usual for these surveys.
 data Plot { x: Axis, y: Axis }
@@ -160,12 +163,62 @@ fn Plot.unknown(self, stretch: Stretch) -> Html {
     """
 }
 
+// Says which posts get a label. Where labels would collide, the tick's tooltip still has the name.
+fn Plot.labeled(self, posts: [Post]) -> List<Bool> {
+  var labeled = List<Bool>(), free_from = 0.0
+  for post in posts {
+    x = @x.pixel(post.at)
+    labeled.push(x >= free_from)
+    if x >= free_from { free_from = x + marker_label_spacing }
+  }
+
+  labeled
+}
+
+fn shorten(name: Str) -> Text {
+  if name.char_count() <= max_label_chars { return name }
+  name.char_list()[..max_label_chars - 1].map(char => "{char}").join("") + "…"
+}
+
+fn Plot.marker(self, post: Post, is_labeled: Bool) -> Html {
+  x = px(@x.pixel(post.at))
+  label: Html = if is_labeled {
+    "<text transform='translate({x} {marker_rail + 12}) rotate(-50)' dy='4' text-anchor='end' font-size='11'>{shorten(post.name)}</text>"
+  } else {
+    ""
+  }
+
+  """
+    <g class='marker'><title>{report.describe_post(post)}</title><g transform='translate({x} {marker_rail})'>{marker_tick(post.is_shared())}</g>{label}</g>
+
+    """
+}
+
+fn marker_tick(is_shared: Bool) -> Html {
+  if is_shared {
+    "<path d='M0,-8v14' stroke='#1d222b' stroke-width='2'/>"
+  } else {
+    "<path d='M0,-8v14' stroke='#9aa0aa'/><circle r='3.5' fill='#ffffff' stroke='#6b727e'/>"
+  }
+}
+
+fn Plot.markers(self, posts: [Post]) -> Html {
+  labeled = @labeled(posts)
+  ticks = List.filled_by(posts.size, i => @marker(posts[i], labeled[i]))
+  """
+    <text x='{left - 8}' y='{marker_rail + 4}' text-anchor='end' fill='#4b525e'>Markers</text>
+    <path d='M{left},{marker_rail}H{@x.end}' stroke='#9aa0aa'/>
+    {ticks}
+    """
+}
+
 fn legend() -> Html {
   var keys =
     [on_pen, off_pen, criterion_pen, native_pen].map(pen => (pen.stroke("M0,0h24"), pen.label))
   scale = [(0, 99), (8, 50), (16, 0)].map(((x, shift)) => shaded("M{x},-6h7v12h-7Z", shift))
   keys.push((Html.join(scale), "Short (redder is worse)"))
   keys.push((hatched("M0,-6h24v12h-24Z"), "Shift unknown"))
+  keys.push(("<g transform='translate(20)'>{marker_tick(false)}</g>", "Marker not shared"))
 
   var entries = List<Html>(), x = left
   for (symbol, label) in keys {
@@ -196,7 +249,7 @@ pub fn draw(profile: Profile, width: Width) -> Text {
     <text x='{left}' y='56' font-size='13' fill='#4b525e'>{report.summary(profile)}</text>
     {legend()}
     {plot.grid()}
-    {bands}{traces}</svg>
+    {bands}{traces}{plot.markers(profile.posts)}</svg>
 
     """
   svg.xml()

@@ -40,7 +40,7 @@ test "thinning keeps each column's ends and extremes" {
 
 test "a single reading makes a picture" {
   one = walk("0,-600,A")
-  svg = draw(Profile(Surveys { native: one, on: one, off: one }, 10), 1000)
+  svg = draw(Profile(Surveys { native: one, on: one, off: one }, 10), 1100)
   expect svg.starts_with("<svg ") and svg.ends_with("</svg>\n")
   expect not svg.contains("NaN") and not svg.contains("inf")
 }
@@ -55,7 +55,7 @@ test "a band covers just its stretch, from the top of the plot to the bottom" {
 test "short and unknown stretches are drawn and summed up" {
   native = walk("0,-600,A\n3,-600,")
   off = walk("0,-690,A\n1,-650,\n2,-700,\n3,-699,\n4,-900,")
-  svg = draw(Profile(Surveys { native, on: off, off }, 10_000), 1000)
+  svg = draw(Profile(Surveys { native, on: off, off }, 10_000), 1100)
   expect titles(svg).filter(title => title.starts_with("Sh")) == [
     "Shift unknown at 4 m",
     "Short at 3 m, least shift 99 mV",
@@ -69,6 +69,29 @@ test "short and unknown stretches are drawn and summed up" {
 
 test "a protected line has no shading" {
   off = walk("0,-700,A")
-  svg = draw(Profile(Surveys { native: walk("0,-600,A"), on: off, off }, 10), 1000)
+  svg = draw(Profile(Surveys { native: walk("0,-600,A"), on: off, off }, 10), 1100)
   expect svg.contains(">No known shift is under 100 mV.<") and not svg.contains("shortfall")
 }
+
+test "every marker has a tick, and its name can't break the file" {
+  native = walk("0,-600,<A&B>\n5,-600,old\u{1}\u{ffff}")
+  off = walk("2,-700,<A&B>")
+  svg = draw(Profile(Surveys { native, on: off, off }, 10), 1100)
+  expect titles(svg) == [
+    "marker &lt;A&amp;B&gt; at 2 m",
+    "marker old\u{fffd}\u{fffd} at 7 m is only in the native survey",
+  ]
+}
+
+test "a tick is at its marker's chainage" {
+  post = Post { name: "A", at: 321, found_in: [:native, :off] }
+  expect unit_plot.marker(post, true).text().contains("translate(321 552)")
+}
+
+test "labels that would collide are left out" {
+  posts = [0, 17, 18, 19, 40].map(at => Post { name: "A", at, found_in: [:off] })
+  expect unit_plot.labeled(posts) == [true, false, true, false, true]
+}
+
+expect shorten("é".repeat(18)) == "é".repeat(18)
+expect shorten("é".repeat(19)) == "é".repeat(17) + "…"
