@@ -54,7 +54,7 @@ test "--gap decides which readings have a native potential" with scenarios {
   with_surveys(() => {
     write_file("native.csv", "{header}0,-600,A\n10.001,-600,B\n")
     expect run_command(surveys).stderr
-      == "shift-profile: the shift is unknown at 6 m, where there's no native potential\n"
+      == "shift-profile: the shift is unknown from 0 to 12 m, for lack of native or off readings\n"
     expect run_command("{surveys} --gap 10.001").stderr == ""
     expect run_command("{surveys} --gap 0").exit_code == 2
   })

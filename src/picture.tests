@@ -57,7 +57,7 @@ test "short and unknown stretches are drawn and summed up" {
   off = walk("0,-690,A\n1,-650,\n2,-700,\n3,-699,\n4,-900,")
   svg = draw(Profile(Surveys { native, on: off, off }, 10_000), 1100)
   expect titles(svg).filter(title => title.starts_with("Sh")) == [
-    "Shift unknown at 4 m",
+    "Shift unknown from 3 to 4 m",
     "Short at 3 m, least shift 99 mV",
     "Short from 0 to 1 m, least shift 50 mV",
   ]

@@ -29,7 +29,7 @@ pub fn describe_misaligned(failure: Misaligned) -> Text {
 pub fn warnings(profile: Profile) -> List<Text> {
   profile.posts.filter(post => not post.is_shared()).map(describe_post)
     + profile.unknown.map(stretch => {
-      "the shift is unknown {describe_stretch(stretch)}, where there's no native potential"
+      "the shift is unknown {describe_stretch(stretch)}, for lack of native or off readings"
     })
 }
 

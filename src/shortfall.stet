@@ -7,10 +7,10 @@ pub const required_shift: Millivolts = 100
 // An off reading, with the native trace's point at the same chainage if it has one.
 pub data Pair { off: Point, native: Point? }
 
-pub type Verdict = protected | short | unknown
+type Verdict = protected | short | unknown
 
 // A run of neighboring pairs. `first` and `last` are the indexes of its ends, which it includes.
-pub data Run { first: Size, last: Size }
+data Run { first: Size, last: Size }
 
 pub data Stretch { from: Millimeters, to: Millimeters }
 pub data Shortfall { stretch: Stretch, least_shift: Millivolts }
@@ -28,7 +28,7 @@ pub fn pair_up(off: Trace, native: Trace) -> List<Pair> {
 fn Pair.shift(self) -> Millivolts? { (try @native).potential - @off.potential }
 
 // The rule as SPEC.md gives it, in exact arithmetic.
-pub spec fn due_verdict(pair: Pair) -> Verdict {
+spec fn due_verdict(pair: Pair) -> Verdict {
   native = pair.native else return :unknown
   if native.potential - pair.off.potential < 100 { :short } else { :protected }
 }
@@ -44,15 +44,15 @@ fn has_gap_between(a: Pair, b: Pair) -> Bool {
   a.off.section != b.off.section or a.native?.section != b.native?.section
 }
 
-// Returns the longest runs of pairs that have this verdict and no gap among them.
-pub fn runs_of(verdict: Verdict, pairs: [Pair]) -> List<Run> {
-  claim are_runs_of(verdict, pairs, pairs.size, result)
+// Returns the longest runs of pairs that fall short and have no gap among them.
+fn short_runs(pairs: [Pair]) -> List<Run> {
+  claim are_short_runs(pairs, pairs.size, result)
 
   var runs = List<Run>()
   for i, pair in pairs {
-    invariant are_runs_of(verdict, pairs, i, runs)
+    invariant are_short_runs(pairs, i, runs)
 
-    if pair.verdict() != verdict { continue }
+    if pair.verdict() is not :short { continue }
 
     if runs.last() is some(run) and run.last == i - 1 and not has_gap_between(pairs[i - 1], pair) {
       runs[runs.size - 1].last = i
@@ -64,15 +64,15 @@ pub fn runs_of(verdict: Verdict, pairs: [Pair]) -> List<Run> {
   runs
 }
 
-spec fn are_runs_of(verdict: Verdict, pairs: [Pair], done: Int, runs: [Run]) -> Bool {
+spec fn are_short_runs(pairs: [Pair], done: Int, runs: [Run]) -> Bool {
   done <= pairs.size
     and (every run in runs { run.first <= run.last < done })
-    // A pair is in a run exactly when it has the verdict.
+    // A pair is in a run exactly when it falls short.
     and (every run in runs {
-      every i in run.first..=run.last { due_verdict(pairs[i]) == verdict }
+      every i in run.first..=run.last { due_verdict(pairs[i]) is :short }
     })
     and (every i in 0..done {
-      if due_verdict(pairs[i]) == verdict {
+      if due_verdict(pairs[i]) is :short {
         any run in runs { run.first <= i <= run.last }
       }
     })
@@ -100,19 +100,18 @@ spec fn are_in_one_section(a: Pair, b: Pair) -> Bool {
   }
 }
 
-fn Run.stretch(self, pairs: [Pair]) -> Stretch {
-  Stretch { from: pairs[@first].off.at, to: pairs[@last].off.at }
-}
-
 fn Run.shortfall(self, pairs: [Pair]) -> Shortfall {
   least_shift = pairs[@first..=@last].filter_map(pair => pair.shift()).min()
     else panic("a reading that falls short has a shift")
-  Shortfall { stretch: @stretch(pairs), least_shift }
+  Shortfall {
+    stretch: Stretch { from: pairs[@first].off.at, to: pairs[@last].off.at },
+    least_shift,
+  }
 }
 
 // Returns the stretches to shade. Each goes from its first short reading to its last.
 pub fn shortfalls(pairs: [Pair]) -> List<Shortfall> {
-  // This is by chainage, as the engineer sees it, where the claim on `runs_of` is by index.
+  // This is by chainage, as the engineer sees it, where the claim on `short_runs` is by index.
   claim if is_rising(pairs) {
     every pair in pairs {
       (due_verdict(pair) is :short)
@@ -126,7 +125,7 @@ pub fn shortfalls(pairs: [Pair]) -> List<Shortfall> {
     }
   }
 
-  runs_of(:short, pairs).map(run => run.shortfall(pairs))
+  short_runs(pairs).map(run => run.shortfall(pairs))
 }
 
 pub spec fn is_rising(pairs: [Pair]) -> Bool {
@@ -135,13 +134,44 @@ pub spec fn is_rising(pairs: [Pair]) -> Bool {
   }
 }
 
-// Returns the stretches of off readings that have no native potential to compare with.
+// Returns where the shift can't be told: around off readings with no native potential, and across
+// gaps. Each stretch reaches to the nearest readings whose shift is known, if there are any.
 pub fn unknown_stretches(pairs: [Pair]) -> List<Stretch> {
-  claim every pair in pairs {
-    if is_rising(pairs) and pair.native is none {
-      any stretch in result { stretch.from <= pair.off.at <= stretch.to }
+  claim if is_rising(pairs) { covers_unknown(result, pairs, pairs.size) }
+
+  var stretches = List<Stretch>()
+  for i, pair in pairs {
+    invariant if i > 0 and pairs[i - 1].native is none {
+      stretches.last() is some(open)
+        and open.to == pairs[i - 1].off.at
+        and if is_rising(pairs) { open.from <= open.to }
+    }
+
+    invariant if is_rising(pairs) { covers_unknown(stretches, pairs, i) }
+
+    at = pair.off.at
+    if i == 0 {
+      if pair.native is none { stretches.push(Stretch { from: at, to: at }) }
+    } else if pairs[i - 1].native is none {
+      stretches[stretches.size - 1].to = at
+    } else if has_gap_between(pairs[i - 1], pair) {
+      stretches.push(Stretch { from: pairs[i - 1].off.at, to: at })
     }
   }
 
-  runs_of(:unknown, pairs).map(run => run.stretch(pairs))
+  stretches
+}
+
+spec fn covers_unknown(stretches: [Stretch], pairs: [Pair], done: Int) -> Bool {
+  done <= pairs.size
+    and (every i in 0..done {
+      if pairs[i].native is none {
+        any s in stretches { s.from <= pairs[i].off.at <= s.to }
+      }
+    })
+    and (every i in 1..done {
+      if pairs[i].native is none or not are_in_one_section(pairs[i - 1], pairs[i]) {
+        any s in stretches { s.from <= pairs[i - 1].off.at and pairs[i].off.at <= s.to }
+      }
+    })
 }

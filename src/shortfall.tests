@@ -30,7 +30,23 @@ test "a gap in either survey ends a stretch" {
 test "readings with no native potential are set apart" {
   pairs = [pair(0, 10), pair(1, none), pair(2, none), pair(3, 20)]
   expect shaded(pairs) == [(0, 0, 10), (3, 3, 20)]
-  expect unknown_stretches(pairs) == [Stretch { from: 1, to: 2 }]
+  expect unknown_stretches(pairs) == [Stretch { from: 0, to: 3 }]
+}
+
+test "the shift is unknown across a gap in either survey, and at uncovered ends" {
+  pairs = [
+    pair(0, none),
+    pair(1, 200),
+    pair(2, 200),
+    pair(3, 200, 1),
+    pair(4, 200, 1, 1),
+    pair(5, 200, 1, 1),
+    pair(6, none, 1),
+    pair(7, none, 2),
+  ]
+  expect unknown_stretches(pairs).map(stretch => (stretch.from, stretch.to))
+    == [(0, 1), (2, 3), (3, 4), (5, 7)]
+  expect unknown_stretches([pair(9, none)]) == [Stretch { from: 9, to: 9 }]
 }
 
 expect shaded([]) == []
