@@ -10,10 +10,10 @@ pub const off: Rgb = srgb(0x123f9c)
 pub const on: Rgb = off.mix(srgb(0x19c2b0), 0.65)
 
 // The line that the off trace has to reach is made from the native trace, and blends the two.
-pub const criterion: Rgb = native.mix(off, 0.45).mix(shading.white, 0.12)
+pub const criterion: Rgb = native.mix(off, 0.45)
 
 const near_miss: Rgba = srgb(0xf2a900).with_alpha(0.24)
-const no_shift: Rgba = srgb(0xd01c1f).with_alpha(0.5)
+const no_shift: Rgba = srgb(0xd01c1f).with_alpha(0.4)
 
 // Fades from a strong red, for no shift or worse, to a faint amber for one that only just misses.
 pub fn shade(least_shift: Millivolts) -> Rgba {

@@ -49,7 +49,7 @@ test "a band covers just its stretch, from the top of the plot to the bottom" {
   found = Shortfall { stretch: Stretch { from: 20, to: 45 }, least_shift: 0 }
   expect unit_plot.shortfall(found)
     .text()
-    .contains("d='M20,112H45V500H20Z' fill='#d01c1f' stroke='#d01c1f' opacity='0.5'")
+    .contains("d='M20,112H45V500H20Z' fill='#d01c1f' stroke='#d01c1f' opacity='0.4'")
 }
 
 test "short and unknown stretches are drawn and summed up" {

@@ -1,7 +1,29 @@
 #!/bin/sh
-# Runs the built program, $PROGRAM, on small surveys.
+# Runs the built program, $PROGRAM, on the example surveys, and on a line of 1,000 km.
 set -eu
+make_surveys="$(dirname "$0")/../examples/make-surveys.sh"
 
-printf 'chainage_m,potential_mv,marker\n0,-600,A\n5,-600,B\n' > survey.csv
-"$PROGRAM" --native survey.csv --on survey.csv --off survey.csv | grep -q '</svg>'
-"$PROGRAM" --help | grep -q usage
+draw() { "$PROGRAM" --native native.csv --on on.csv --off off.csv "$@"; }
+
+expect_count() {
+  count=$(grep -c -- "$2" "$3" || true)
+  [ "$count" = "$1" ] || { echo "expected $1 of '$2' in $3, but got $count"; exit 1; }
+}
+
+sh "$make_surveys"
+draw > printed.svg 2> warnings
+draw --out saved.svg 2> /dev/null
+cmp printed.svg saved.svg
+expect_count 1 'Old fence .* only in the native survey' warnings
+expect_count 1 'New valve .* only in the on and off surveys' warnings
+expect_count 1 'Short from .* to 1560 m' saved.svg
+expect_count 1 'Shift unknown from 1560 to 1590 m' saved.svg
+expect_count 1 'Short from 1590 to' saved.svg
+expect_count 11 'class=.marker' saved.svg
+
+# Half a million readings in each survey, with a post every 300 m and two that aren't shared.
+sh "$make_surveys" 1000000
+draw --out long.svg 2> warnings
+expect_count 3336 'class=.marker' long.svg
+expect_count 1 '</svg>' long.svg
+[ "$(wc -c < long.svg)" -lt 3000000 ]
