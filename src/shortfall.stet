@@ -125,6 +125,18 @@ pub fn shortfalls(pairs: [Pair]) -> List<Shortfall> {
     }
   }
 
+  // Two neighbors share a stretch exactly when both are short and no gap is between them.
+  claim if is_rising(pairs) {
+    every i in 1..pairs.size {
+      (due_verdict(pairs[i - 1]) is :short
+          and due_verdict(pairs[i]) is :short
+          and are_in_one_section(pairs[i - 1], pairs[i]))
+        == any found in result {
+          found.stretch.from <= pairs[i - 1].off.at and pairs[i].off.at <= found.stretch.to
+        }
+    }
+  }
+
   short_runs(pairs).map(run => run.shortfall(pairs))
 }
 
