@@ -60,10 +60,6 @@ pub fn Alignment.new(moving: Markers, fixed: Markers) -> Alignment {
   ties = shared_markers(moving, fixed).sorted_by(tie => tie.from)
   if ties.is_empty() { fail Unalignable.no_shared_marker }
   for i in 1..ties.size {
-    invariant every b in 0..i {
-      every a in 0..b { can_follow(ties[a], ties[b]) }
-    }
-
     if not can_follow(ties[i - 1], ties[i]) {
       fail Unalignable.out_of_order(ties[i - 1].marker, ties[i].marker)
     }

@@ -50,6 +50,7 @@ fn short_runs(pairs: [Pair]) -> List<Run> {
 
   var runs = List<Run>()
   for i, pair in pairs {
+    // The runs are always the whole answer for the pairs seen so far.
     invariant are_short_runs(pairs, i, runs)
 
     if pair.verdict() is not :short { continue }
@@ -159,6 +160,7 @@ pub fn unknown_stretches(pairs: [Pair]) -> List<Stretch> {
         and if is_rising(pairs) { open.from <= open.to }
     }
 
+    // Whatever is unknown among the pairs seen so far is already covered.
     invariant if is_rising(pairs) { covers_unknown(stretches, pairs, i) }
 
     at = pair.off.at

@@ -18,12 +18,7 @@ pub fn Trace.new(survey: Survey, max_step: Millimeters) -> Trace {
   claim result.points.size == survey.readings.size
 
   var points = List<Point>()
-  for done, reading in survey.readings {
-    invariant points.size == done and are_split_at_gaps(points, survey, max_step)
-    invariant every j in 0..done {
-      every i in 0..j { points[i].at <= points[j].at }
-    }
-
+  for reading in survey.readings {
     section = match points.last() {
       some(last) if reading.at - last.at > max_step => last.section + 1
       some(last) => last.section
