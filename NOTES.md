@@ -9,7 +9,20 @@
 ## Rules that must always hold
 1. After alignment, a marker that both surveys share is exactly where the current survey has it.
 2. Alignment never makes chainage run backward.
-3. A marker that's in only one survey is reported, and never moves anything.
+3. A marker that's in only one survey is reported, and is never used for alignment.
 4. A reading is inside a shaded stretch exactly when its shift is under 100 mV. Rounding to whole millivolts never changes which side of 100 mV it's on.
 5. Shaded stretches are as long as they can be, never overlap, and never cross a gap.
 6. Between the ends of the off survey, pipe whose shift is unknown is never passed off as protected.
+
+## Other rules
+- Stretching is linear between shared markers, to the nearest millimeter. Beyond the outermost ones a survey only slides, so one shared marker is enough.
+- Surveys are refused if they share no marker, if two shared markers are in a different order, or if two are at one spot in the survey that's being aligned and apart in the other.
+- Marker names have to match exactly, apart from spaces around them.
+- A survey is refused if it has no readings, two readings at one chainage, or one marker twice. A row with a blank potential isn't a reading, and doesn't by itself make a gap.
+- Chainage has at most 3 decimals and is within ±1,000,000,000 m. A potential is within ±1,000,000,000 mV. `--width` is from 1,100 to 1,000,000.
+- Column names may be in any case and order, and other columns are ignored.
+- The shift is taken at each off reading. The native potential there is interpolated between its two neighbors and rounded down, and never taken across a gap or beyond the native survey's ends. If alignment squeezes several native readings onto that very spot, the first one counts.
+- A shaded stretch runs from its first short reading to its last, so one reading is a hairline. A hatched one reaches to the nearest readings whose shift is known.
+- Reports and ticks give chainage after alignment.
+- Every marker has a tick. A label is left out where it would collide with the one before, and cut to 18 characters.
+- `--out` is saved whole or not at all, and may not be one of the surveys.
