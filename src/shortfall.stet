@@ -102,6 +102,18 @@ spec fn are_in_one_section(a: Pair, b: Pair) -> Bool {
 }
 
 fn Run.shortfall(self, pairs: [Pair]) -> Shortfall {
+  claim result.stretch.from == pairs[@first].off.at and result.stretch.to == pairs[@last].off.at
+  claim every i in @first..=@last {
+    if pairs[i].native is some(native) {
+      result.least_shift <= native.potential - pairs[i].off.potential
+    }
+  }
+
+  claim any i in @first..=@last {
+    pairs[i].native is some(native)
+      and result.least_shift == native.potential - pairs[i].off.potential
+  }
+
   least_shift = pairs[@first..=@last].filter_map(pair => pair.shift()).min()
     else panic("a reading that falls short has a shift")
   Shortfall {
@@ -138,7 +150,36 @@ pub fn shortfalls(pairs: [Pair]) -> List<Shortfall> {
     }
   }
 
+  // No stretch is empty, or reaches past its readings into a gap or toward protected pipe.
+  claim if is_rising(pairs) {
+    every found in result { runs_between_readings(found.stretch, pairs) }
+  }
+
+  claim if is_rising(pairs) {
+    every found in result { has_worst_shift(found, pairs) }
+  }
+
   short_runs(pairs).map(run => run.shortfall(pairs))
+}
+
+pub spec fn runs_between_readings(stretch: Stretch, pairs: [Pair]) -> Bool {
+  stretch.from <= stretch.to
+    and (any pair in pairs { pair.off.at == stretch.from })
+    and (any pair in pairs { pair.off.at == stretch.to })
+}
+
+// One of the stretch's readings has its least shift, and none has less.
+pub spec fn has_worst_shift(found: Shortfall, pairs: [Pair]) -> Bool {
+  (any pair in pairs {
+    found.stretch.from <= pair.off.at <= found.stretch.to
+      and pair.native is some(native)
+      and native.potential - pair.off.potential == found.least_shift
+  })
+    and every pair in pairs {
+      if found.stretch.from <= pair.off.at <= found.stretch.to and pair.native is some(native) {
+        native.potential - pair.off.potential >= found.least_shift
+      }
+    }
 }
 
 pub spec fn is_rising(pairs: [Pair]) -> Bool {
