@@ -192,6 +192,7 @@ pub spec fn is_rising(pairs: [Pair]) -> Bool {
 // gaps. Each stretch reaches to the nearest readings whose shift is known, if there are any.
 pub fn unknown_stretches(pairs: [Pair]) -> List<Stretch> {
   claim if is_rising(pairs) { covers_unknown(result, pairs, pairs.size) }
+  claim if is_rising(pairs) { covers_only_unknown(result, pairs, pairs.size) }
 
   var stretches = List<Stretch>()
   for i, pair in pairs {
@@ -203,6 +204,7 @@ pub fn unknown_stretches(pairs: [Pair]) -> List<Stretch> {
 
     // Whatever is unknown among the pairs seen so far is already covered.
     invariant if is_rising(pairs) { covers_unknown(stretches, pairs, i) }
+    invariant if is_rising(pairs) { covers_only_unknown(stretches, pairs, i) }
 
     at = pair.off.at
     if i == 0 {
@@ -228,5 +230,29 @@ spec fn covers_unknown(stretches: [Stretch], pairs: [Pair], done: Int) -> Bool {
       if pairs[i].native is none or not are_in_one_section(pairs[i - 1], pairs[i]) {
         any s in stretches { s.from <= pairs[i - 1].off.at and pairs[i].off.at <= s.to }
       }
+    })
+}
+
+spec fn covers_only_unknown(stretches: [Stretch], pairs: [Pair], done: Int) -> Bool {
+  done <= pairs.size
+    and (every s in stretches { runs_between_readings(s, pairs[..done]) })
+    // A reading whose shift is known can only be one end of a longer stretch.
+    and (every s in stretches {
+      every i in 0..done {
+        if pairs[i].native is not none and s.from <= pairs[i].off.at <= s.to {
+          (pairs[i].off.at == s.from) != (pairs[i].off.at == s.to)
+        }
+      }
+    })
+    // The pipe between two such readings is only in a stretch if there's a gap.
+    and (every s in stretches {
+      every i in 1..done {
+        if pairs[i].native is not none and are_in_one_section(pairs[i - 1], pairs[i]) {
+          s.to <= pairs[i - 1].off.at or pairs[i].off.at <= s.from
+        }
+      }
+    })
+    and (every j in 0..stretches.size {
+      every i in 0..j { stretches[i].to <= stretches[j].from }
     })
 }
