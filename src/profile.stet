@@ -1,9 +1,13 @@
 // Puts the three surveys on one chainage, and works out everything that the picture shows.
+part proofs/profile
+
 import ./alignment { Alignment, Unalignable }
-import ./shortfall { Shortfall, Stretch }
+import ./rules
+import ./shortfall { Pair, Shortfall, Stretch }
 import ./survey { Markers, Survey }
 import ./trace { Trace }
 import ./units { Millimeters }
+import ./walk { Walk, walked }
 
 pub data Surveys { native: Survey, on: Survey, off: Survey }
 pub type Kind = native | on | off
@@ -79,6 +83,14 @@ pub fn Profile.new(surveys: Surveys, max_step: Millimeters) -> Profile {
     }
   }
 
+  claim if succeeds {
+    rules.is_right_shading(
+      result.shortfalls,
+      walked(surveys.native, result.native, max_step),
+      walked(surveys.off, result.off, max_step),
+    )
+  }
+
   on_alignment = align(:on, surveys.on.markers, surveys.off.markers)
   current_markers = merge(surveys.on.markers, on_alignment, surveys.off.markers)
   native_alignment = align(:native, surveys.native.markers, current_markers)
@@ -92,6 +104,10 @@ pub fn Profile.new(surveys: Surveys, max_step: Millimeters) -> Profile {
   pairs = shortfall.pair_up(off, native)
   shortfalls = shortfall.shortfalls(pairs)
   prove shortfall.is_rising(pairs)
+  spec native_walk = walked(surveys.native, native, max_step)
+  spec off_walk = walked(surveys.off, off, max_step)
+  proof pairs_follow_walks(pairs, surveys, native, off, max_step)
+  proof shading_follows_walks(pairs, native_walk, off_walk)
   prove every pair in pairs {
     (pair.native is some(point) and point.potential - pair.off.potential < 100)
       == any found in shortfalls { found.stretch.from <= pair.off.at <= found.stretch.to }

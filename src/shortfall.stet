@@ -7,7 +7,7 @@ pub const required_shift: Millivolts = 100
 // An off reading, with the native trace's point at the same chainage if it has one.
 pub data Pair { off: Point, native: Point? }
 
-type Verdict = protected | short | unknown
+pub type Verdict = protected | short | unknown
 
 // A run of neighboring pairs. `first` and `last` are the indexes of its ends, which it includes.
 data Run { first: Size, last: Size }
@@ -28,7 +28,7 @@ pub fn pair_up(off: Trace, native: Trace) -> List<Pair> {
 fn Pair.shift(self) -> Millivolts? { (try @native).potential - @off.potential }
 
 // The rule as SPEC.md gives it, in exact arithmetic.
-spec fn due_verdict(pair: Pair) -> Verdict {
+pub spec fn due_verdict(pair: Pair) -> Verdict {
   native = pair.native else return :unknown
   if native.potential - pair.off.potential < 100 { :short } else { :protected }
 }
@@ -93,7 +93,7 @@ spec fn are_short_runs(pairs: [Pair], done: Int, runs: [Run]) -> Bool {
     })
 }
 
-spec fn are_in_one_section(a: Pair, b: Pair) -> Bool {
+pub spec fn are_in_one_section(a: Pair, b: Pair) -> Bool {
   a.off.section == b.off.section and match (a.native, b.native) {
     (some(x), some(y)) => x.section == y.section
     (none, none) => true

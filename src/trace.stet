@@ -61,15 +61,30 @@ fn interpolate(before: Point, after: Point, at: Millimeters) -> Millivolts {
         < level * (after.at - before.at))
   }
 
+  claim is_rounded_down(result, before, after, at)
+
   rise = (after.potential - before.potential).mul_div(at - before.at, after.at - before.at, :floor)
     else panic("a part of a rise is no more than the whole")
   before.potential + rise
+}
+
+// Whether `potential` is that of the straight line between two points, rounded down.
+pub spec fn is_rounded_down(potential: Int, before: Point, after: Point, at: Int) -> Bool {
+  span = after.at - before.at
+  weighted = before.potential * (after.at - at) + after.potential * (at - before.at)
+  potential * span <= weighted < (potential + 1) * span
 }
 
 // Returns the point of the trace at this chainage, or none in a gap or beyond either end.
 pub fn Trace.point_at(self, at: Millimeters) -> Point? {
   claim if result is some(found) { found.at == at }
   claim if @points.any(point => point.at == at) { result is some(found) and @points.has(found) }
+
+  // If several readings were squeezed onto this spot, the first one counts.
+  claim every i, point in @points {
+    if point.at == at and (i == 0 or @points[i - 1].at < at) { result == point }
+  }
+
   claim if @points.all(point => point.at < at) or @points.all(point => point.at > at) {
     result is none
   }
@@ -83,6 +98,12 @@ pub fn Trace.point_at(self, at: Millimeters) -> Point? {
       } else {
         result is none
       }
+    }
+  }
+
+  claim every i in 1..@points.size {
+    if @points[i - 1].at < at < @points[i].at and result is some(found) {
+      is_rounded_down(found.potential, @points[i - 1], @points[i], at)
     }
   }
 

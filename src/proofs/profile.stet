@@ -1,0 +1,139 @@
+// Carries what's claimed of a list of pairs over to the surveys as they were walked.
+part of profile
+
+// The pair has the native survey's potential, rounded down, wherever that has one.
+spec fn is_paired(pair: Pair, native: Walk) -> Bool {
+  match pair.native {
+    some(point) => native.is_under(pair.off.at, point.potential + 1)
+      and not native.is_under(pair.off.at, point.potential)
+    none => not native.covers(pair.off.at)
+  }
+}
+
+spec fn are_paired(pairs: [Pair], native: Walk, off: Walk) -> Bool {
+  shortfall.is_rising(pairs)
+    and native.is_in_order()
+    and pairs.size == off.readings.size == off.points.size
+    and (every i, pair in pairs {
+      pair.off.at == off.readings[i].at == off.points[i].at
+        and pair.off.potential == off.readings[i].potential
+        and is_paired(pair, native)
+    })
+    and every i in 1..pairs.size {
+      if pairs[i - 1].native is not none and pairs[i].native is not none {
+        shortfall.are_in_one_section(pairs[i - 1], pairs[i])
+          != rules.have_gap_before(i, native, off)
+      }
+    }
+}
+
+proof fn pairs_follow_walks(
+  pairs: [Pair],
+  surveys: Surveys,
+  native: Trace,
+  off: Trace,
+  max_step: Int,
+) {
+  spec native_walk = walked(surveys.native, native, max_step)
+  spec off_walk = walked(surveys.off, off, max_step)
+
+  require native_walk.is_traced(), off_walk.is_traced(), shortfall.is_rising(pairs)
+  require pairs.size == off.points.size
+  require every i, pair in pairs {
+    pair.off == off.points[i]
+      and pair.off.at == surveys.off.readings[i].at
+      and native.point_at(pair.off.at) returns _
+      and pair.native == native.point_at(pair.off.at)
+  }
+
+  claim are_paired(pairs, native_walk, off_walk)
+
+  prove every pair in pairs { is_paired(pair, native_walk) } by {
+    walk.covers_as_walked(surveys.native, native, max_step, pair.off.at)
+    if pair.native is some(point) {
+      walk.rounding_changes_no_side(surveys.native, native, max_step, pair.off.at, point.potential)
+      walk.rounding_changes_no_side(
+        surveys.native,
+        native,
+        max_step,
+        pair.off.at,
+        point.potential + 1,
+      )
+    }
+  }
+
+  prove every i in 1..pairs.size {
+    if pairs[i - 1].native is not none and pairs[i].native is not none {
+      shortfall.are_in_one_section(pairs[i - 1], pairs[i])
+        != rules.have_gap_before(i, native_walk, off_walk)
+    }
+  } by {
+    walk.sections_differ_across_gaps(
+      surveys.native,
+      native,
+      max_step,
+      pairs[i - 1].off.at,
+      pairs[i].off.at,
+    )
+  }
+}
+
+proof fn shifts_follow_walks(pairs: [Pair], native: Walk, off: Walk, millivolts: Int) {
+  require are_paired(pairs, native, off)
+  claim every i, pair in pairs {
+    rules.shifts_under(off.readings[i], millivolts, native)
+      == (pair.native is some(point) and point.potential - pair.off.potential < millivolts)
+  } by {
+    level = pair.off.potential + millivolts
+    walk.higher_levels_are_above(native, pair.off.at, level, level)
+    if pair.native is some(point) {
+      walk.higher_levels_are_above(native, pair.off.at, level, point.potential)
+      walk.higher_levels_are_above(native, pair.off.at, point.potential + 1, level)
+    }
+  }
+}
+
+// Returns the index of the last pair that isn't beyond `at`, or -1.
+spec fn last_up_to(pairs: [Pair], at: Int) -> Int {
+  (pairs.find_where(pair => pair.off.at > at) else pairs.size) - 1
+}
+
+proof fn shading_follows_walks(pairs: [Pair], native: Walk, off: Walk) {
+  require are_paired(pairs, native, off)
+  claim if shortfall.shortfalls(pairs) returns shaded {
+    rules.is_right_shading(shaded, native, off)
+  }
+
+  if shortfall.shortfalls(pairs) returns shaded {
+    shifts_follow_walks(pairs, native, off, 100)
+    prove rules.shade_short_readings(shaded, native, off)
+    prove rules.are_maximal(shaded, native, off)
+    prove every found in shaded { rules.ends_at_readings(found.stretch, off) }
+    prove every found in shaded { rules.gives_worst_shift(found, native, off) } by {
+      shifts_follow_walks(pairs, native, off, found.least_shift)
+      shifts_follow_walks(pairs, native, off, found.least_shift + 1)
+    }
+
+    prove every found in shaded { rules.avoids_gaps(found.stretch, off) }
+    prove every found in shaded {
+      every k in 1..native.size() {
+        if native.has_gap_before(k) {
+          found.stretch.to <= native.points[k - 1].at or native.points[k].at <= found.stretch.from
+        }
+      }
+    } by {
+      start = native.points[k - 1].at
+      prove native.covers(found.stretch.from)
+      if found.stretch.from <= start < found.stretch.to {
+        i = last_up_to(pairs, start) + 1
+        prove 0 < i < pairs.size
+          and found.stretch.from
+            <= pairs[i - 1].off.at
+            <= start
+            < pairs[i].off.at
+            <= found.stretch.to
+        prove rules.have_gap_before(i, native, off)
+      }
+    }
+  }
+}
