@@ -91,6 +91,14 @@ pub fn Profile.new(surveys: Surveys, max_step: Millimeters) -> Profile {
     )
   }
 
+  claim if succeeds {
+    rules.is_right_hatching(
+      result.unknown,
+      walked(surveys.native, result.native, max_step),
+      walked(surveys.off, result.off, max_step),
+    )
+  }
+
   on_alignment = align(:on, surveys.on.markers, surveys.off.markers)
   current_markers = merge(surveys.on.markers, on_alignment, surveys.off.markers)
   native_alignment = align(:native, surveys.native.markers, current_markers)
@@ -107,6 +115,7 @@ pub fn Profile.new(surveys: Surveys, max_step: Millimeters) -> Profile {
   spec native_walk = walked(surveys.native, native, max_step)
   spec off_walk = walked(surveys.off, off, max_step)
   proof pairs_follow_walks(pairs, surveys, native, off, max_step)
+  proof hatching_follows_walks(pairs, native_walk, off_walk)
   proof shading_follows_walks(pairs, native_walk, off_walk)
   prove every pair in pairs {
     (pair.native is some(point) and point.potential - pair.off.potential < 100)

@@ -80,3 +80,45 @@ pub spec fn gives_worst_shift(found: Shortfall, native: Walk, off: Walk) -> Bool
       }
     }
 }
+
+pub spec fn is_right_hatching(hatched: [Stretch], native: Walk, off: Walk) -> Bool {
+  hatch_unknown_steps(hatched, native, off)
+    and leave_no_unknown_bare(hatched, native, off)
+    and (every stretch in hatched {
+      ends_at_readings(stretch, off) and spares_known_readings(stretch, native, off)
+    })
+    and every j in 0..hatched.size {
+      every i in 0..j { hatched[i].to <= hatched[j].from }
+    }
+}
+
+// The pipe between two neighbors is hatched exactly when either has no native potential, or a gap
+// is between them.
+pub spec fn hatch_unknown_steps(hatched: [Stretch], native: Walk, off: Walk) -> Bool {
+  every i in 1..off.readings.size {
+    (not native.covers(off.readings[i - 1].at)
+        or not native.covers(off.readings[i].at)
+        or have_gap_before(i, native, off))
+      == any stretch in hatched {
+        stretch.from <= off.readings[i - 1].at and off.readings[i].at <= stretch.to
+      }
+  }
+}
+
+// Between the off survey's ends, no spot that either survey missed can pass for protected pipe.
+pub spec fn leave_no_unknown_bare(hatched: [Stretch], native: Walk, off: Walk) -> Bool {
+  every at: Int {
+    if off.spans(at) and not (native.covers(at) and off.covers(at)) {
+      any stretch in hatched { stretch.from <= at <= stretch.to }
+    }
+  }
+}
+
+// A reading whose shift is known can only be one end of a longer stretch.
+pub spec fn spares_known_readings(stretch: Stretch, native: Walk, off: Walk) -> Bool {
+  every reading in off.readings {
+    if native.covers(reading.at) and stretch.from <= reading.at <= stretch.to {
+      (reading.at == stretch.from) != (reading.at == stretch.to)
+    }
+  }
+}

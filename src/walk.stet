@@ -31,6 +31,11 @@ pub spec fn Walk.enters_gap(self, from: Int, to: Int) -> Bool {
   any i in 1..@size() { @has_gap_before(i) and from <= @points[i - 1].at < to }
 }
 
+// Whether this chainage is between the survey's ends.
+pub spec fn Walk.spans(self, at: Int) -> Bool {
+  @size() > 0 and @points[0].at <= at <= @points[@size() - 1].at
+}
+
 // Whether a reading is at this chainage, or two with no gap between them are on either side.
 pub spec fn Walk.covers(self, at: Int) -> Bool {
   (any i in 0..@size() { @points[i].at == at }) or any i in 1..@size() {

@@ -99,7 +99,7 @@ spec fn last_up_to(pairs: [Pair], at: Int) -> Int {
 }
 
 proof fn shading_follows_walks(pairs: [Pair], native: Walk, off: Walk) {
-  require are_paired(pairs, native, off)
+  require are_paired(pairs, native, off), pairs.size <= 1 << 48
   claim if shortfall.shortfalls(pairs) returns shaded {
     rules.is_right_shading(shaded, native, off)
   }
@@ -133,6 +133,37 @@ proof fn shading_follows_walks(pairs: [Pair], native: Walk, off: Walk) {
             < pairs[i].off.at
             <= found.stretch.to
         prove rules.have_gap_before(i, native, off)
+      }
+    }
+  }
+}
+
+proof fn hatching_follows_walks(pairs: [Pair], native: Walk, off: Walk) {
+  require are_paired(pairs, native, off), pairs.size <= 1 << 48
+  claim if shortfall.unknown_stretches(pairs) returns hatched {
+    rules.is_right_hatching(hatched, native, off)
+  }
+
+  if shortfall.unknown_stretches(pairs) returns hatched {
+    prove every pair in pairs { (pair.native is not none) == native.covers(pair.off.at) }
+    prove rules.hatch_unknown_steps(hatched, native, off)
+    prove every stretch in hatched { rules.ends_at_readings(stretch, off) }
+    prove every stretch in hatched { rules.spares_known_readings(stretch, native, off) }
+    prove every at: Int {
+      if off.spans(at) and not (native.covers(at) and off.covers(at)) {
+        any stretch in hatched { stretch.from <= at <= stretch.to }
+      }
+    } by {
+      i = last_up_to(pairs, at)
+      prove 0 <= i < pairs.size and pairs[i].off.at <= at
+      if pairs[i].off.at < at {
+        prove i + 1 < pairs.size and at < pairs[i + 1].off.at
+        if native.covers(pairs[i].off.at) and native.covers(pairs[i + 1].off.at) {
+          walk.covers_up_to_a_gap(native, pairs[i].off.at, at, pairs[i + 1].off.at)
+          prove rules.have_gap_before(i + 1, native, off)
+        }
+      } else {
+        prove pairs[i].native is none
       }
     }
   }

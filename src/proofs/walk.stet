@@ -98,3 +98,13 @@ pub proof fn higher_levels_are_above(walk: Walk, at: Int, low: Int, high: Int) {
   claim if low <= high and walk.is_under(at, low) { walk.is_under(at, high) }
   claim if walk.is_under(at, low) { walk.covers(at) }
 }
+
+pub proof fn covers_up_to_a_gap(walk: Walk, from: Int, at: Int, to: Int) {
+  require walk.is_in_order(), walk.covers(from), walk.covers(to), from < at < to
+  claim walk.covers(at) or walk.enters_gap(from, to)
+
+  next = first_from(walk.points, at)
+  prove 0 < next < walk.size()
+  prove walk.points[next - 1].at < at <= walk.points[next].at
+  prove if walk.has_gap_before(next) { from <= walk.points[next - 1].at }
+}
