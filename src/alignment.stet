@@ -68,10 +68,21 @@ pub fn Alignment.new(moving: Markers, fixed: Markers) -> Alignment {
   Alignment { ties }
 }
 
+// `new_part` is to `new_whole` as `part` is to `whole`, to the nearest millimeter. Halves go up.
+spec fn is_in_proportion(part: Int, whole: Int, new_part: Int, new_whole: Int) -> Bool {
+  -whole < 2 * (new_part * whole - new_whole * part) <= whole
+}
+
 fn stretch(before: Tie, after: Tie, at: Millimeters) -> Millimeters {
   require before.from <= at < after.from, before.to <= after.to
   claim before.to <= result <= after.to
   claim if at == before.from { result == before.to }
+  claim is_in_proportion(
+    at - before.from,
+    after.from - before.from,
+    result - before.to,
+    after.to - before.to,
+  )
 
   along = (after.to - before.to).mul_div(at - before.from, after.from - before.from, :half_up)
     else panic("a part of a distance is no longer than the whole")
@@ -108,4 +119,47 @@ pub proof fn shared_markers_land_exactly(moving: Markers, fixed: Markers, marker
 pub proof fn chainage_never_decreases(alignment: Alignment, a: Millimeters, b: Millimeters) {
   require a <= b
   claim alignment.place(a) <= alignment.place(b)
+}
+
+// Says where a chainage of the moving survey belongs, from the shared markers and nothing else.
+pub spec fn is_placed(at: Int, placed: Int, moving: Markers, fixed: Markers) -> Bool {
+  every a, a_from in moving {
+    if fixed.get(a) is some(a_to) {
+      (if a_from <= at { a_to <= placed })
+        and (if at <= a_from { placed <= a_to })
+        and (if is_outermost(a_from, at, moving, fixed) { placed - a_to == at - a_from })
+        and every b, b_from in moving {
+          if fixed.get(b) is some(b_to)
+              and a_from <= at < b_from
+              and are_neighbors(a_from, b_from, moving, fixed) {
+            is_in_proportion(at - a_from, b_from - a_from, placed - a_to, b_to - a_to)
+          }
+        }
+    }
+  }
+}
+
+// No shared marker is beyond `from`, on the side that `at` is on.
+spec fn is_outermost(from: Int, at: Int, moving: Markers, fixed: Markers) -> Bool {
+  every marker, other in moving {
+    if fixed.has(marker) {
+      if at < from { from <= other } else { other <= from }
+    }
+  }
+}
+
+spec fn are_neighbors(first: Int, second: Int, moving: Markers, fixed: Markers) -> Bool {
+  every marker, other in moving {
+    if fixed.has(marker) { other <= first or second <= other }
+  }
+}
+
+pub proof fn only_shared_markers_place(
+  alignment: Alignment,
+  moving: Markers,
+  fixed: Markers,
+  at: Millimeters,
+) {
+  require are_shared_markers(alignment.ties, moving, fixed)
+  claim if alignment.place(at) returns placed { is_placed(at, placed, moving, fixed) }
 }
