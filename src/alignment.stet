@@ -1,4 +1,6 @@
 // Stretches one survey's chainage between shared markers, so that it agrees with another's.
+part proofs/alignment
+
 import ./survey { Markers }
 import ./units { Millimeters }
 
@@ -40,6 +42,10 @@ pub spec fn have_conflict(moving: Markers, fixed: Markers) -> Bool {
   }
 }
 
+pub spec fn cannot_align(moving: Markers, fixed: Markers) -> Bool {
+  (every marker, _ in moving { not fixed.has(marker) }) or have_conflict(moving, fixed)
+}
+
 fn shared_markers(moving: Markers, fixed: Markers) -> List<Tie> {
   claim are_shared_markers(result, moving, fixed)
 
@@ -53,9 +59,7 @@ fn shared_markers(moving: Markers, fixed: Markers) -> List<Tie> {
 
 pub fn Alignment.new(moving: Markers, fixed: Markers) -> Alignment {
   claim if succeeds { are_shared_markers(result.ties, moving, fixed) }
-  claim if fails {
-    (every marker, _ in moving { not fixed.has(marker) }) or have_conflict(moving, fixed)
-  }
+  claim if fails { cannot_align(moving, fixed) }
 
   ties = shared_markers(moving, fixed).sorted_by(tie => tie.from)
   if ties.is_empty() { fail Unalignable.no_shared_marker }
@@ -152,14 +156,4 @@ spec fn are_neighbors(first: Int, second: Int, moving: Markers, fixed: Markers) 
   every marker, other in moving {
     if fixed.has(marker) { other <= first or second <= other }
   }
-}
-
-pub proof fn only_shared_markers_place(
-  alignment: Alignment,
-  moving: Markers,
-  fixed: Markers,
-  at: Millimeters,
-) {
-  require are_shared_markers(alignment.ties, moving, fixed)
-  claim if alignment.place(at) returns placed { is_placed(at, placed, moving, fixed) }
 }

@@ -1,7 +1,7 @@
 // Puts the three surveys on one chainage, and works out everything that the picture shows.
 part proofs/profile
 
-import ./alignment { Alignment, Unalignable }
+import ./alignment { Alignment, Unalignable, are_shared_markers, only_shared_markers_place }
 import ./rules
 import ./shortfall { Pair, Shortfall, Stretch }
 import ./survey { Markers, Survey }
@@ -30,11 +30,29 @@ pub data Misaligned { survey: Kind, reason: Unalignable }
 pub fn Post.is_shared(self) -> Bool { @found_in.has(:native) and @found_in.size > 1 }
 
 fn Surveys.with_marker(self, name: Str) -> List<Kind> {
+  claim result == rules.surveys_with(name, self)
+
   Kind.all.filter(kind => match kind {
     :native => @native.markers.has(name)
     :on => @on.markers.has(name)
     :off => @off.markers.has(name)
   })
+}
+
+fn Surveys.posts(self, markers: Markers) -> List<Post> {
+  claim every name, _ in markers {
+    any post in result { post.name == name }
+  }
+
+  claim every post in result {
+    markers.get(post.name) == post.at and post.found_in == rules.surveys_with(post.name, self)
+  }
+
+  claim rules.are_distinct_and_in_order(result)
+
+  markers
+    .map((name, at) => Post { name, at, found_in: @with_marker(name) })
+    .sorted_by(post => post.at)
 }
 
 fn align(kind: Kind, moving: Markers, fixed: Markers) -> Alignment {
@@ -43,10 +61,17 @@ fn align(kind: Kind, moving: Markers, fixed: Markers) -> Alignment {
 
 // Returns the markers of both surveys, on the fixed one's chainage.
 fn merge(moving: Markers, alignment: Alignment, take fixed: Markers) -> Markers {
+  proved require are_shared_markers(alignment.ties, moving, fixed)
   claim every name, at in old fixed { result.get(name) == at }
+  claim rules.are_merged(result, moving, old fixed)
 
   for name, at in moving {
+    invariant every known, to in fixed { rules.is_merged_at(known, to, moving, old fixed) }
+    invariant every known, _ in old fixed { fixed.has(known) }
+    invariant every known, _ in moving { _rest.has(known) or fixed.has(known) }
+
     if not fixed.has(name) { fixed[name] = alignment.place(at) }
+    proof only_shared_markers_place(alignment, moving, old fixed, at)
   }
 
   fixed
@@ -54,6 +79,23 @@ fn merge(moving: Markers, alignment: Alignment, take fixed: Markers) -> Markers 
 
 // Readings that are more than `max_step` apart have a gap between them.
 pub fn Profile.new(surveys: Surveys, max_step: Millimeters) -> Profile {
+  claim if fails { rules.is_unalignable(surveys) }
+  claim if succeeds { rules.is_aligned(result, surveys) }
+  claim if succeeds { rules.lists_every_marker(result.posts, surveys) }
+
+  // Each trace keeps its survey's potentials, and is broken at that survey's gaps.
+  claim if succeeds {
+    walked(surveys.native, result.native, max_step).is_traced()
+      and walked(surveys.on, result.on, max_step).is_traced()
+      and walked(surveys.off, result.off, max_step).is_traced()
+  }
+
+  claim if succeeds {
+    rules.passes_no_post(result.native, surveys.native, result.posts)
+      and rules.passes_no_post(result.on, surveys.on, result.posts)
+      and rules.passes_no_post(result.off, surveys.off, result.posts)
+  }
+
   // A native reading that was taken at a post ends up where the off survey has that post.
   claim if succeeds {
     every name, from in surveys.native.markers {
@@ -101,14 +143,25 @@ pub fn Profile.new(surveys: Surveys, max_step: Millimeters) -> Profile {
 
   on_alignment = align(:on, surveys.on.markers, surveys.off.markers)
   current_markers = merge(surveys.on.markers, on_alignment, surveys.off.markers)
+  spec current = current_markers
   native_alignment = align(:native, surveys.native.markers, current_markers)
-  posts = merge(surveys.native.markers, native_alignment, current_markers)
-    .map((name, at) => Post { name, at, found_in: surveys.with_marker(name) })
-    .sorted_by(post => post.at)
+  posts = surveys.posts(merge(surveys.native.markers, native_alignment, current_markers))
 
   native = Trace(surveys.native, max_step).aligned(native_alignment)
   on = Trace(surveys.on, max_step).aligned(on_alignment)
   off = Trace(surveys.off, max_step)
+  prove rules.is_moved(native, surveys.native, current) by {
+    moves_by_shared_markers(native, surveys.native, native_alignment, current)
+  }
+
+  prove rules.is_moved(on, surveys.on, surveys.off.markers) by {
+    moves_by_shared_markers(on, surveys.on, on_alignment, surveys.off.markers)
+  }
+
+  proof moving_passes_no_post(native, surveys.native, posts, native_alignment, current)
+  proof moving_passes_no_post(on, surveys.on, posts, on_alignment, surveys.off.markers)
+  prove rules.passes_no_post(off, surveys.off, posts)
+  prove rules.lists_every_marker(posts, surveys)
   pairs = shortfall.pair_up(off, native)
   shortfalls = shortfall.shortfalls(pairs)
   prove shortfall.is_rising(pairs)

@@ -1,8 +1,104 @@
-// What `Profile.new` claims of the shading and the hatching. These speak only of the surveys as
-// they were walked and of what's drawn, and call none of the code that they judge.
+// What `Profile.new` claims of the profile. These speak only of the surveys as they were walked
+// and of what's drawn, and call none of the code that they judge.
+import ./alignment { cannot_align, is_placed }
+import ./profile { Kind, Post, Profile, Surveys }
 import ./shortfall { Shortfall, Stretch }
-import ./survey { Reading }
+import ./survey { Markers, Reading, Survey }
+import ./trace { Trace }
 import ./walk { Walk }
+
+// The on survey is aligned to the off one, and the native survey to the markers of both.
+pub spec fn is_aligned(profile: Profile, surveys: Surveys) -> Bool {
+  is_unmoved(profile.off, surveys.off)
+    and is_moved(profile.on, surveys.on, surveys.off.markers)
+    and any current: Markers {
+      are_merged(current, surveys.on.markers, surveys.off.markers)
+        and is_moved(profile.native, surveys.native, current)
+        and every post in profile.posts {
+          is_merged_at(post.name, post.at, surveys.native.markers, current)
+        }
+    }
+}
+
+pub spec fn is_unalignable(surveys: Surveys) -> Bool {
+  cannot_align(surveys.on.markers, surveys.off.markers) or any current: Markers {
+    are_merged(current, surveys.on.markers, surveys.off.markers)
+      and cannot_align(surveys.native.markers, current)
+  }
+}
+
+pub spec fn is_unmoved(trace: Trace, survey: Survey) -> Bool {
+  trace.points.size == survey.readings.size
+    and every i, reading in survey.readings { trace.points[i].at == reading.at }
+}
+
+pub spec fn is_moved(trace: Trace, survey: Survey, fixed: Markers) -> Bool {
+  trace.points.size == survey.readings.size and every i, reading in survey.readings {
+    is_placed(reading.at, trace.points[i].at, survey.markers, fixed)
+  }
+}
+
+pub spec fn are_merged(merged: Markers, moving: Markers, fixed: Markers) -> Bool {
+  (every name, _ in moving { merged.has(name) })
+    and (every name, _ in fixed { merged.has(name) })
+    and every name, at in merged { is_merged_at(name, at, moving, fixed) }
+}
+
+// A marker is where the fixed survey has it, or else moves as a reading at that spot would.
+pub spec fn is_merged_at(name: Text, at: Int, moving: Markers, fixed: Markers) -> Bool {
+  match fixed.get(name) {
+    some(to) => at == to
+    none => moving.get(name) is some(from) and is_placed(from, at, moving, fixed)
+  }
+}
+
+// Each marker of each survey has one post, which says just which surveys have it.
+pub spec fn lists_every_marker(posts: [Post], surveys: Surveys) -> Bool {
+  (every name, _ in surveys.native.markers {
+    any post in posts { post.name == name }
+  })
+    and (every name, _ in surveys.on.markers {
+      any post in posts { post.name == name }
+    })
+    and (every name, _ in surveys.off.markers {
+      any post in posts { post.name == name }
+    })
+    and (every post in posts {
+      post.found_in.size > 0 and post.found_in == surveys_with(post.name, surveys)
+    })
+    and are_distinct_and_in_order(posts)
+}
+
+pub spec fn surveys_with(name: Str, surveys: Surveys) -> [Kind] {
+  (if surveys.native.markers.has(name) { [Kind.native] } else { [] })
+    + (if surveys.on.markers.has(name) { [Kind.on] } else { [] })
+    + (if surveys.off.markers.has(name) { [Kind.off] } else { [] })
+}
+
+pub spec fn are_distinct_and_in_order(posts: [Post]) -> Bool {
+  every j in 0..posts.size {
+    every i in 0..j {
+      posts[i].name != posts[j].name and posts[i].at <= posts[j].at
+    }
+  }
+}
+
+// Whatever a survey had at a post is drawn at its tick, and nothing is drawn on the wrong side.
+pub spec fn passes_no_post(trace: Trace, survey: Survey, posts: [Post]) -> Bool {
+  trace.points.size == survey.readings.size and every post in posts {
+    if survey.markers.get(post.name) is some(from) {
+      (every i, reading in survey.readings {
+        (if reading.at <= from { trace.points[i].at <= post.at })
+          and (if from <= reading.at { post.at <= trace.points[i].at })
+      })
+        and every other in posts {
+          if survey.markers.get(other.name) is some(other_from) and from <= other_from {
+            post.at <= other.at
+          }
+        }
+    }
+  }
+}
 
 pub spec fn is_right_shading(shaded: [Shortfall], native: Walk, off: Walk) -> Bool {
   shade_short_readings(shaded, native, off)

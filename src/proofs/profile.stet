@@ -168,3 +168,61 @@ proof fn hatching_follows_walks(pairs: [Pair], native: Walk, off: Walk) {
     }
   }
 }
+
+proof fn moves_by_shared_markers(trace: Trace, survey: Survey, by: Alignment, fixed: Markers) {
+  require are_shared_markers(by.ties, survey.markers, fixed)
+  require trace.points.size == survey.readings.size
+  require every i, reading in survey.readings {
+    by.place(reading.at) returns _ and trace.points[i].at == by.place(reading.at)
+  }
+
+  claim every i, reading in survey.readings {
+    alignment.is_placed(reading.at, trace.points[i].at, survey.markers, fixed)
+  } by {
+    only_shared_markers_place(by, survey.markers, fixed, reading.at)
+  }
+}
+
+proof fn moving_passes_no_post(
+  trace: Trace,
+  survey: Survey,
+  posts: [Post],
+  by: Alignment,
+  fixed: Markers,
+) {
+  require are_shared_markers(by.ties, survey.markers, fixed), rules.is_moved(trace, survey, fixed)
+  require every post in posts {
+    if survey.markers.has(post.name) {
+      rules.is_merged_at(post.name, post.at, survey.markers, fixed)
+    }
+  }
+
+  claim rules.passes_no_post(trace, survey, posts)
+
+  prove every post in posts {
+    every i, reading in survey.readings {
+      if survey.markers.get(post.name) is some(from) {
+        (if reading.at <= from { trace.points[i].at <= post.at })
+          and (if from <= reading.at { post.at <= trace.points[i].at })
+      }
+    }
+  } by {
+    from = survey.markers[post.name]
+    at = trace.points[i].at
+    alignment.placing_keeps_order(by, survey.markers, fixed, reading.at, at, from, post.at)
+    alignment.placing_keeps_order(by, survey.markers, fixed, from, post.at, reading.at, at)
+  }
+
+  prove every a in posts {
+    every b in posts {
+      if survey.markers.get(a.name) is some(a_from)
+          and survey.markers.get(b.name) is some(b_from)
+          and a_from <= b_from {
+        a.at <= b.at
+      }
+    }
+  } by {
+    markers = survey.markers
+    alignment.placing_keeps_order(by, markers, fixed, markers[a.name], a.at, markers[b.name], b.at)
+  }
+}
