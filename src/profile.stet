@@ -83,6 +83,14 @@ pub fn Profile.new(surveys: Surveys, max_step: Millimeters) -> Profile {
   claim if succeeds { rules.is_aligned(result, surveys) }
   claim if succeeds { rules.lists_every_marker(result.posts, surveys) }
 
+  claim if succeeds {
+    every post in result.posts {
+      post.is_shared()
+        == (surveys.native.markers.has(post.name)
+          and (surveys.on.markers.has(post.name) or surveys.off.markers.has(post.name)))
+    }
+  }
+
   // Each trace keeps its survey's potentials, and is broken at that survey's gaps.
   claim if succeeds {
     walked(surveys.native, result.native, max_step).is_traced()

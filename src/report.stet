@@ -1,7 +1,8 @@
 // The words for what the engineer should know about the surveys.
-import ./profile { Misaligned, Post, Profile }
+import ./profile { Kind, Misaligned, Post, Profile, Surveys }
+import ./rules
 import ./shortfall { Stretch, required_shift }
-import ./units { in_meters }
+import ./units { Millimeters, in_meters }
 
 pub fn describe_stretch(stretch: Stretch) -> Text {
   if stretch.from == stretch.to { return "at {in_meters(stretch.from)} m" }
@@ -9,11 +10,18 @@ pub fn describe_stretch(stretch: Stretch) -> Text {
 }
 
 pub fn describe_post(post: Post) -> Text {
+  claim if post.found_in is [kind] { says_is_only_in(result, post.name, kind) }
+
   place = "marker {post.name} at {in_meters(post.at)} m"
   if post.is_shared() { return place }
 
   surveys = if post.found_in.size == 1 { "survey" } else { "surveys" }
   "{place} is only in the {post.found_in.map(kind => kind.name).join(" and ")} {surveys}"
+}
+
+// Whether the line names the marker, and says that just this survey has it.
+spec fn says_is_only_in(line: Text, name: Text, kind: Kind) -> Bool {
+  line.starts_with("marker {name} at ") and line.ends_with(" is only in the {kind.name} survey")
 }
 
 pub fn describe_misaligned(failure: Misaligned) -> Text {
@@ -27,10 +35,33 @@ pub fn describe_misaligned(failure: Misaligned) -> Text {
 }
 
 pub fn warnings(profile: Profile) -> List<Text> {
+  claim every post in profile.posts {
+    if post.found_in is [kind] {
+      any line in result { says_is_only_in(line, post.name, kind) }
+    }
+  }
+
+  claim result.size == profile.posts.count(post => not post.is_shared()) + profile.unknown.size
+
   profile.posts.filter(post => not post.is_shared()).map(describe_post)
     + profile.unknown.map(stretch => {
       "the shift is unknown {describe_stretch(stretch)}, for lack of native or off readings"
     })
+}
+
+// Whether each marker that's in only one survey has a line that says so.
+pub spec fn reports_lone_markers(lines: [Text], surveys: Surveys) -> Bool {
+  every name: Text {
+    if rules.surveys_with(name, surveys) is [kind] {
+      any line in lines { says_is_only_in(line, name, kind) }
+    }
+  }
+}
+
+pub proof fn lone_markers_are_reported(surveys: Surveys, max_step: Millimeters) {
+  claim if Profile(surveys, max_step) returns profile and warnings(profile) returns lines {
+    reports_lone_markers(lines, surveys)
+  }
 }
 
 pub fn summary(profile: Profile) -> Text {
