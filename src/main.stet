@@ -60,17 +60,43 @@ fn refuse_to_overwrite_surveys(options: Options) {
   }
 }
 
+fn warn(warnings: [Text]) {
+  claim Log.line.calls.size == warnings.size
+
+  for warning in warnings { Log.line("shift-profile: {system.unquoted_line(warning)}") }
+}
+
 fn run(options: Options) {
+  // Each survey comes from its own option's file, and the gap is the one that was asked for.
+  claim before Profile.new(surveys, max_step) {
+    max_step == options.gap.units
+      and (any load(file) returned loaded {
+        file == options.native and identical(loaded, surveys.native)
+      })
+      and (any load(file) returned loaded { file == options.on and identical(loaded, surveys.on) })
+      and (any load(file) returned loaded {
+        file == options.off and identical(loaded, surveys.off)
+      })
+  }
+
+  // What's drawn is the very profile that the rules were proved of.
+  claim before picture.draw(drawn, _) { last Profile.new returned made and identical(made, drawn) }
+
+  // No picture goes out until every lone marker has been reported.
+  claim before io.save_or_print(_, _) {
+    last Profile.new(surveys, _) returned _
+      and last warn(lines) returned _
+      and report.reports_lone_markers(lines, surveys)
+  }
+
   refuse_to_overwrite_surveys(options)
   surveys = Surveys { native: load(options.native), on: load(options.on), off: load(options.off) }
   profile = Profile(surveys, options.gap.units) catch e {
     fail Failure { cause: :bad_surveys, message: report.describe_misaligned(e) }
   }
 
-  for warning in report.warnings(profile) {
-    Log.line("shift-profile: {system.unquoted_line(warning)}")
-  }
-
+  proof report.lone_markers_are_reported(surveys, options.gap.units)
+  warn(report.warnings(profile))
   svg = picture.draw(profile, options.width)
   io.save_or_print(options.out?.path(), add => add(svg)) catch e {
     fail Failure { cause: :unwritable, message: "can't write the picture: {e}" }
