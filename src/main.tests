@@ -1,5 +1,6 @@
 // These tests run the real main on a simulated machine.
 import server/scenarios { CommandResult, check_all_or_nothing, read_file, run_command, write_file }
+import ./chart { Chart, are_close }
 
 const header = "chainage_m,potential_mv,marker\n"
 const surveys = "--native native.csv --on on.csv --off off.csv"
@@ -25,6 +26,51 @@ test "prints the picture, or saves the same one" with scenarios {
     expect read_file("profile.svg") == printed.stdout
     expect run_command("{surveys} -o nowhere/profile.svg").exit_code == 3
   })
+}
+
+// The native wheel read half the distance. The off survey has a gap from 20 to 40 m.
+test "the picture shows the files' own numbers, by its labeled scales" with scenarios {
+  with_surveys(() => {
+    write_file("native.csv", "{header}100,-600,A\n110,-640,\n115,,Old\n120,-620,\n125,-600,B\n")
+    write_file("on.csv", "{header}1,-900,A\n11,-950,\n51,-920,B\n")
+    write_file("off.csv", "{header}0,-700,A\n10,-719,\n20,-700,\n40,-690,\n50,-780,B\n")
+    chart = Chart(run_command("{surveys} --width 2000").stdout)
+    expect chart.svg.get("width") == "2000"
+
+    expect_trace(chart, "Native, aligned", [[(0, -600), (20, -640), (40, -620), (50, -600)]])
+    expect_trace(chart, "100 mV from native", [[(0, -700), (20, -740), (40, -720), (50, -700)]])
+    expect_trace(chart, "On", [[(0, -900), (10, -950)], [(50, -920)]])
+    expect_trace(chart, "Instant off", [
+      [(0, -700), (10, -719), (20, -700)],
+      [(40, -690), (50, -780)],
+    ])
+
+    expect chart.bands("shortfall")
+        .map(band => (meters(chart, band.area.left), meters(chart, band.area.right), band.title))
+      == [
+        (40, 40, "Short at 40 m, least shift 70 mV"),
+        (10, 20, "Short from 10 to 20 m, least shift 60 mV"),
+      ]
+    expect chart.bands("unknown")
+        .map(band => (meters(chart, band.area.left), meters(chart, band.area.right)))
+      == [(20, 40)]
+    expect chart.ticks().map(tick => (meters(chart, tick.x), tick.label?.1, tick.is_hollow))
+      == [(0, "A", false), (30, "Old", true), (50, "B", false)]
+  })
+}
+
+// Returns the whole number of meters that's at this pixel.
+fn meters(chart: Chart, x: F64) -> Int {
+  List.filled_by(51, at => at).first_where(at => are_close(chart.x(1000 * at), x))
+    else panic("{x} isn't at a whole meter")
+}
+
+fn expect_trace(chart: Chart, key: Str, pieces: [List<(Int, Int)>]) {
+  drawn = chart.trace(key)
+  expect drawn.map(piece => piece.size) == pieces.map(piece => piece.size)
+  for i, piece in pieces {
+    for j, (at, potential) in piece { expect drawn[i][j].is_at(chart.spot(1000 * at, potential)) }
+  }
 }
 
 test "a picture is saved whole or not at all" with scenarios {

@@ -1,0 +1,124 @@
+// Reads a picture as an engineer does: by its labeled scales and its legend. It shares nothing
+// with the code that draws.
+import ./svg_reader { Element, number, only, read_svg }
+
+// Pixels are rounded to a hundredth, so each can be 0.005 out. A scale that's extended past its
+// last label can be out by three times that.
+pub fn are_close(a: F64, b: F64) -> Bool { (a - b).abs() <= 0.02 }
+
+pub data Label { value: F64, pixel: F64 }
+pub data Scale { labels: List<Label> } where labels.size >= 2
+
+pub fn Scale.pixel(self, value: F64) -> F64 {
+  (first, last) = (@labels[0], @labels[@labels.size - 1])
+  first.pixel + (value - first.value) / (last.value - first.value) * (last.pixel - first.pixel)
+}
+
+pub data Spot { x: F64, y: F64 }
+pub data Area { left: F64, right: F64, top: F64, bottom: F64 }
+pub data Band { title: Text, area: Area, path: Element, tab: Area? }
+pub data Tick { title: Text, x: F64, is_hollow: Bool, label: (F64, Text)? }
+pub data Chart { svg: Element, frame: Area, meters: Scale, millivolts: Scale }
+
+pub fn Chart.new(source: Str) -> Chart {
+  svg = read_svg(source) catch e { panic("the picture isn't well formed near {e.near}") }
+  texts = only(svg.with_value("id", "scales")).children
+  frame = only(svg.all("rect").filter(rect => rect.get("fill") == "none"))
+  (left, top) = (frame.number("x"), frame.number("y"))
+  Chart {
+    svg,
+    frame: Area {
+      left,
+      right: left + frame.number("width"),
+      top,
+      bottom: top + frame.number("height"),
+    },
+    meters: scale(texts.filter(text => text.get("text-anchor") == "middle"), "x"),
+    millivolts: scale(texts.filter(text => text.get("text-anchor") == "end"), "y"),
+  }
+}
+
+fn scale(texts: [Element], coordinate: Str) -> Scale {
+  Scale {
+    labels: texts.filter_map(text => Label {
+      value: try text.text.to_float(),
+      pixel: text.number(coordinate),
+    }),
+  }
+}
+
+pub fn Chart.x(self, millimeters: Int) -> F64 { @meters.pixel(F64(millimeters) / 1000) }
+
+pub fn Chart.spot(self, millimeters: Int, millivolts: Int) -> Spot {
+  Spot { x: @x(millimeters), y: @millivolts.pixel(F64(millivolts)) }
+}
+
+pub fn Spot.is_at(self, other: Spot) -> Bool { are_close(@x, other.x) and are_close(@y, other.y) }
+
+pub fn Area.has(self, spot: Spot) -> Bool {
+  @left <= spot.x <= @right and @top <= spot.y <= @bottom
+}
+
+// Returns the path that the legend shows beside these words.
+pub fn Chart.key(self, words: Str) -> Element {
+  keys = only(@svg.with_value("id", "legend")).children
+  only(only(keys.filter(key => only(key.all("text")).text == words)).all("path"))
+}
+
+// Returns the corners of each unbroken piece of the trace that looks like this key of the legend.
+pub fn Chart.trace(self, words: Str) -> List<List<Spot>> {
+  key = @key(words)
+  paths = @svg.all("g").flat_map(group => group.all("path")).filter(path => {
+    ["stroke", "stroke-width", "stroke-dasharray"].all(style => path.get(style) == key.get(style))
+  })
+
+  only(paths).get("d").split('M').list()[1..].map(piece => {
+    // A lone corner draws nothing without this dash.
+    corners = piece.trim_suffix("m-1,0h2").split(' ').list()
+    if (corners.size == 1) != piece.ends_with("m-1,0h2") { panic("{piece} can't be seen") }
+    corners.map(corner => {
+      (x, y) = corner.cut(',')
+      Spot { x: number(x), y: number(y else "") }
+    })
+  })
+}
+
+fn area(path: Element) -> Area {
+  d = path.get("d")
+  parts = d.replace("H", ",").replace("V", ",").split(',').map(part => "{part.trim_chars(ends)}")
+  [left, top, right, bottom, _] = parts else panic("{d} isn't a rectangle")
+  if d != "M{left},{top}H{right}V{bottom}H{left}Z" { panic("{d} isn't a rectangle") }
+  Area { left: number(left), right: number(right), top: number(top), bottom: number(bottom) }
+}
+
+const ends = ascii_set("MZ")
+
+// Returns the bands of a class, in the order that they're painted.
+pub fn Chart.bands(self, class: Str) -> List<Band> {
+  @svg.with_value("class", class).map(group => {
+    paths = group.all("path")
+    Band {
+      title: only(group.all("title")).text,
+      area: area(paths[0]),
+      path: paths[0],
+      tab: paths.get(1).map(area),
+    }
+  })
+}
+
+fn moved_right_by(element: Element) -> F64 {
+  number(element.get("transform").trim_prefix("translate(").cut(' ').0)
+}
+
+pub fn Chart.ticks(self) -> List<Tick> {
+  @svg.with_value("class", "marker").map(group => {
+    tick = only(group.all("g"))
+    if not only(tick.all("path")).get("d").starts_with("M0,") { panic("a tick is off center") }
+    Tick {
+      title: only(group.all("title")).text,
+      x: moved_right_by(tick),
+      is_hollow: not tick.all("circle").is_empty(),
+      label: group.all("text").first().map(text => (moved_right_by(text), text.text)),
+    }
+  })
+}
