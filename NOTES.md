@@ -4,6 +4,7 @@
 - **Does a shift have a direction?** Here it does: shift is native minus off. An off potential that is 150 mV *less* negative than native has a shift of -150 mV and is shaded, since that pipe isn't protected.
 - **What is a gap?** SPEC.md gives no distance. Here it's two neighboring readings of one survey that are more than 10 m apart as walked, and `--gap` changes that. A gap in the off or the native survey ends a stretch. One in the on survey only breaks the on trace, since the shift doesn't depend on it.
 - **Which is "the current survey" if on and off disagree about a marker?** Here it's the off survey. The on survey is aligned to it first, which changes nothing if they come from one walk. A marker in either of them then counts as one of the current survey's.
+- **Should a marker that only the on survey lends be able to stop a run?** Its place on the off survey's chainage is an estimate. If that falls on the wrong side of a nearby marker that only the off survey has, and the native survey has both, the surveys are refused, though each crew passed its posts in the right order. Here that stands, since the other way is to leave a shared marker out of the alignment. The message names the two markers, and removing either gets past it.
 - **What about pipe whose shift can't be told?** That's a gap in the off survey, or a part of it that the native survey doesn't cover. It isn't shaded. It's reported and hatched, so that nobody takes it for protected pipe.
 
 ## Rules that must always hold

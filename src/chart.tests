@@ -2,16 +2,20 @@
 // with the code that draws.
 import ./svg_reader { Element, number, only, read_svg }
 
+type Meters = Decimal(3)
+
 // Pixels are rounded to a hundredth, so each can be 0.005 out. A scale that's extended past its
 // last label can be out by three times that.
 pub fn are_close(a: F64, b: F64) -> Bool { (a - b).abs() <= 0.02 }
 
-pub data Label { value: F64, pixel: F64 }
+// Values are whole millimeters or millivolts, since a float in meters is too coarse far from zero.
+pub data Label { value: Int, pixel: F64 }
 pub data Scale { labels: List<Label> } where labels.size >= 2
 
-pub fn Scale.pixel(self, value: F64) -> F64 {
+pub fn Scale.pixel(self, value: Int) -> F64 {
   (first, last) = (@labels[0], @labels[@labels.size - 1])
-  first.pixel + (value - first.value) / (last.value - first.value) * (last.pixel - first.pixel)
+  first.pixel
+    + F64(value - first.value) / F64(last.value - first.value) * (last.pixel - first.pixel)
 }
 
 pub data Spot { x: F64, y: F64 }
@@ -33,24 +37,32 @@ pub fn Chart.new(source: Str) -> Chart {
       top,
       bottom: top + frame.number("height"),
     },
-    meters: scale(texts.filter(text => text.get("text-anchor") == "middle"), "x"),
-    millivolts: scale(texts.filter(text => text.get("text-anchor") == "end"), "y"),
+    meters: scale(
+      texts.filter(text => text.get("text-anchor") == "middle"),
+      "x",
+      text => Meters.read(text)?.units,
+    ),
+    millivolts: scale(
+      texts.filter(text => text.get("text-anchor") == "end"),
+      "y",
+      text => text.to_int(),
+    ),
   }
 }
 
-fn scale(texts: [Element], coordinate: Str) -> Scale {
+fn scale(texts: [Element], coordinate: Str, read_value: fn(Str) -> Int?) -> Scale {
   Scale {
     labels: texts.filter_map(text => Label {
-      value: try text.text.to_float(),
+      value: try read_value(text.text),
       pixel: text.number(coordinate),
     }),
   }
 }
 
-pub fn Chart.x(self, millimeters: Int) -> F64 { @meters.pixel(F64(millimeters) / 1000) }
+pub fn Chart.x(self, millimeters: Int) -> F64 { @meters.pixel(millimeters) }
 
 pub fn Chart.spot(self, millimeters: Int, millivolts: Int) -> Spot {
-  Spot { x: @x(millimeters), y: @millivolts.pixel(F64(millivolts)) }
+  Spot { x: @x(millimeters), y: @millivolts.pixel(millivolts) }
 }
 
 pub fn Spot.is_at(self, other: Spot) -> Bool { are_close(@x, other.x) and are_close(@y, other.y) }

@@ -1,5 +1,7 @@
+import ./chart { Band, Chart, are_close }
 import ./profile { Surveys }
 import ./survey
+import ./svg_reader { only }
 
 // A millimeter and a millivolt are each a pixel.
 const unit_plot = Plot {
@@ -95,3 +97,182 @@ test "labels that would collide are left out" {
 
 expect shorten("é".repeat(18)) == "é".repeat(18)
 expect shorten("é".repeat(19)) == "é".repeat(17) + "…"
+
+fn expect_scales(chart: Chart) {
+  grid = only(chart.svg.with_value("id", "grid")).children
+  expect grid.size == chart.meters.labels.size + chart.millivolts.labels.size
+  for (scale, axis) in [(chart.meters, "x"), (chart.millivolts, "y")] {
+    expect scale.labels.all(label => are_close(label.pixel, scale.pixel(label.value)))
+    lines = grid.filter(line => line.get("{axis}1") == line.get("{axis}2"))
+    expect lines.map(line => line.number("{axis}1")) == scale.labels.map(label => label.pixel)
+  }
+
+  // Chainage grows to the right, and more negative is higher up.
+  expect chart.spot(0, -1000).x < chart.spot(1000, 0).x
+    and chart.spot(0, -1000).y < chart.spot(1000, 0).y
+  expect 0 < chart.frame.left and chart.frame.right < chart.svg.number("width")
+  expect 0 < chart.frame.top and chart.frame.bottom < chart.svg.number("height")
+  expect chart.svg.get("viewBox") == "0 0 {chart.svg.get("width")} {chart.svg.get("height")}"
+}
+
+fn expect_trace(chart: Chart, key: Str, trace: Trace, lift: Int = 0) {
+  pieces = chart.trace(key)
+  expect pieces.size == trace.points[trace.points.size - 1].section + 1
+  for section, corners in pieces {
+    spots = trace.points
+      .filter(point => point.section == section)
+      .map(point => chart.spot(point.at, point.potential - lift))
+    expect corners[0].is_at(spots[0]) and corners[corners.size - 1].is_at(spots[spots.size - 1])
+    expect corners.map(corner => corner.x).is_sorted()
+    expect corners.all(corner => spots.any(spot => corner.is_at(spot)))
+
+    // Thinning may drop a reading, but only if the line reaches above and below it within a pixel.
+    for spot in spots {
+      near = corners.filter(corner => (corner.x - spot.x).abs() <= 1.02)
+      expect chart.frame.has(spot)
+      expect near.any(corner => corner.y <= spot.y + 0.02)
+      expect near.any(corner => corner.y >= spot.y - 0.02)
+    }
+  }
+}
+
+fn expect_band(chart: Chart, band: Band, stretch: Stretch) {
+  expect are_close(band.area.left, chart.x(stretch.from))
+  expect are_close(band.area.right, chart.x(stretch.to))
+  expect band.area.top == chart.frame.top and band.area.bottom == chart.frame.bottom
+
+  // Without an outline, a band of one reading couldn't be seen.
+  expect band.path.get("stroke").starts_with("#")
+}
+
+fn expect_bands(chart: Chart, profile: Profile) {
+  shaded = chart.bands("shortfall")
+  expect shaded.size == profile.shortfalls.size
+  for i, found in profile.shortfalls.sorted_by(found => -found.least_shift) {
+    (band, shade) = (shaded[i], palette.shade(found.least_shift))
+    expect_band(chart, band, found.stretch)
+    expect band.title
+      == "Short {report.describe_stretch(found.stretch)}, least shift {found.least_shift} mV"
+    expect band.path.get("fill") == css(shade.rgb())
+    expect are_close(band.path.number("opacity"), shade.a)
+    expect band.tab?.left == band.area.left and band.tab?.right == band.area.right
+  }
+
+  hatched = chart.bands("unknown")
+  expect hatched.size == profile.unknown.size
+  for i, stretch in profile.unknown {
+    expect_band(chart, hatched[i], stretch)
+    expect hatched[i].title == "Shift unknown {report.describe_stretch(stretch)}"
+    expect hatched[i].path.get("fill") == chart.key("Shift unknown").get("fill")
+  }
+
+  expect "url(#{only(only(chart.svg.all("defs")).all("pattern")).get("id")})"
+    == chart.key("Shift unknown").get("fill")
+}
+
+fn expect_ticks(chart: Chart, posts: [Post]) {
+  ticks = chart.ticks()
+  expect ticks.size == posts.size and ticks[0].label is not none
+  for i, post in posts {
+    expect are_close(ticks[i].x, chart.x(post.at))
+    expect chart.frame.left <= ticks[i].x <= chart.frame.right
+    expect ticks[i].title.starts_with("marker {post.name} at {in_meters(post.at)} m")
+    expect ticks[i].is_hollow != post.is_shared()
+    expect ticks[i].label is none or ticks[i].label == (ticks[i].x, post.name)
+  }
+}
+
+fn expect_true_picture(surveys: Surveys, max_step: Int, width: Width) {
+  profile = Profile(surveys, max_step) catch _ { panic("the surveys can be aligned") }
+  chart = Chart(draw(profile, width))
+  expect_scales(chart)
+  expect_trace(chart, "On", profile.on)
+  expect_trace(chart, "Instant off", profile.off)
+  expect_trace(chart, "Native, aligned", profile.native)
+  expect_trace(chart, "100 mV from native", profile.native, lift: 100)
+  expect_bands(chart, profile)
+  expect_ticks(chart, profile.posts)
+}
+
+// What one survey found at one place along the line, and how far its wheel went to get there.
+type Stride = Int where 1 <= it <= 4
+type Visit { stride: Stride, level: i8?, has_marker: Bool }
+type Place { native: Visit, on: Visit, off: Visit }
+type Places = List<Place> where it.size <= 30
+type Narrow = Width where it <= 3000  // A wide picture has thousands of labels to read.
+
+// Every walk starts with a reading at one marker, and passes the others in the same order.
+fn walk_from(start: Int, unit: Int, potential: Int, visits: [Visit]) -> survey.Survey {
+  var rows = "{in_meters(start)},{potential},start\n", at = start
+  for i, visit in visits {
+    at += visit.stride * unit
+    reading = visit.level.map(level => "{potential + level}") else ""
+    rows.add("{in_meters(at)},{reading},{if visit.has_marker { "<{i}> & 'x'" } else { "" }}\n")
+  }
+
+  walk(rows)
+}
+
+test "everything is drawn where the labeled scales say" (
+  places: Places,
+  start: i32,
+  width: Narrow,
+) {
+  unit = each(1, 997, 8_000_000_000)
+  surveys = Surveys {
+    native: walk_from(-Int(start), unit, -600, places.map(place => place.native)),
+    on: walk_from(0, unit, -900, places.map(place => place.on)),
+    off: walk_from(start, unit, -700, places.map(place => place.off)),
+  }
+
+  _ = Profile(surveys, 3 * unit) catch e {
+    // Only a marker that the on survey alone lends can end up on the wrong side of another.
+    :out_of_order(a, b) = e.reason else panic("they share their first marker")
+    expect e.survey is :native
+    expect [a, b].count(name => surveys.on.markers.has(name)) == 1
+    expect [a, b].count(name => surveys.off.markers.has(name)) == 1
+    return
+  }
+
+  expect_true_picture(surveys, 3 * unit, width)
+}
+
+test "the widest picture is exact, even of a millimeter that's far from zero" {
+  one = walk("524288.011,-600,A")
+  expect_true_picture(Surveys { native: one, on: one, off: one }, 10, 1_000_000)
+}
+
+test "a line with many readings to a pixel keeps its spikes" {
+  visits = List.filled_by(600, i => Visit {
+    stride: 1,
+    level: i8(if i % 97 == 0 { 120 } else if i % 89 == 0 { -120 } else { i * 7 % 11 }),
+    has_marker: false,
+  })
+
+  // The far marker squeezes the readings into a tenth of the picture.
+  var native = walk_from(0, 1000, -600, visits)
+  native.markers["far"] = 6_000_000
+  current = walk_from(0, 1001, -700, visits)
+  expect_true_picture(Surveys { native, on: current, off: current }, 10_000, 1100)
+}
+
+// Sliding one survey after another puts chainage as far out as it can ever be.
+test "the largest numbers that a survey may have don't overflow" {
+  (far, other) = each(("1000000000", "-1000000000"), ("-1000000000", "1000000000"))
+  surveys = Surveys {
+    native: walk("{other},{far},B\n{far},{other},{each("", "C")}"),
+    on: walk("{other},{far},A\n{far},{other},B"),
+    off: walk("{far},{each(far, other)},A\n{other},{far},"),
+  }
+
+  expect_true_picture(surveys, each(1, Int.max_value()), 1100)
+}
+
+test "interpolating between the largest numbers doesn't overflow" {
+  native = walk("-1000000000,1000000000,A\n1000000000,-1000000000,B")
+  off = walk("-1000000000,-1000000000,A\n999999999.999,1000000000,\n1000000000,,B")
+  surveys = Surveys { native, on: off, off }
+  expect Profile(surveys, Int.max_value()).shortfalls.map(found => found.least_shift)
+    == [-2_000_000_000]
+  expect_true_picture(surveys, Int.max_value(), 1100)
+}

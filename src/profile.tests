@@ -33,6 +33,17 @@ test "the on survey is aligned to the off one, and lends it markers" {
   expect profile.posts.map(post => post.is_shared()) == [true, true, false]
 }
 
+// Each crew passed its posts in order, but by this year's two wheels C comes before B.
+test "surveys are refused if a lent marker lands on the wrong side of another" {
+  native = walk([(0, -600)], [("A", 0), ("B", 1), ("C", 2)])
+  on = walk([(0, -900)], [("A", 0), ("C", 2)])
+  off = walk([(0, -700)], [("A", 0), ("B", 3)])
+  expect Profile(Surveys { native, on, off }, 3) fails Misaligned {
+    survey: :native,
+    reason: :out_of_order("B", "C"),
+  }
+}
+
 test "a marker in one survey is listed, and moves nothing" (kind: Kind, at: i8) {
   plain = Surveys {
     native: walk([(0, -600), (5, -700), (10, -600)], [("A", 0), ("B", 10)]),

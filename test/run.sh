@@ -27,3 +27,8 @@ draw --out long.svg 2> warnings
 expect_count 3336 'class=.marker' long.svg
 expect_count 1 '</svg>' long.svg
 [ "$(wc -c < long.svg)" -lt 3000000 ]
+
+# The widest picture of that line has the same stretches and ticks.
+draw --width 1000000 --out wide.svg 2> /dev/null
+grep -o '<title>[^<]*' long.svg > long.titles
+grep -o '<title>[^<]*' wide.svg | cmp - long.titles
