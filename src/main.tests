@@ -96,6 +96,50 @@ test "reports markers that aren't shared" with scenarios {
   })
 }
 
+test "reports a lone marker of each survey, at its chainage after alignment" with scenarios {
+  with_surveys(() => {
+    write_file("native.csv", "{header}0,-600,A\n1,,N\n5,-600,Lent\n10,-600,B\n")
+    write_file("on.csv", "{header}0,-900,A\n6,,O\n12,,Lent\n24,-900,B\n")
+    write_file("off.csv", "{header}0,-700,A\n6,-700,\n7,,F\n12,-700,B\n")
+    expect run_command(surveys).stderr.lines() == [
+      "shift-profile: marker N at 1.2 m is only in the native survey",
+      "shift-profile: marker O at 3 m is only in the on survey",
+      "shift-profile: marker F at 7 m is only in the off survey",
+    ]
+  })
+}
+
+test "a gap is more than 10 m, unless --gap says otherwise" with scenarios {
+  with_surveys(() => {
+    write_file("off.csv", "{header}0,-600,A\n10,-600,\n20.001,-600,B\n")
+    expect short_titles(run_command(surveys).stdout)
+      == ["Short from 0 to 10 m, least shift 0 mV", "Short at 20.001 m, least shift 0 mV"]
+    expect short_titles(run_command("{surveys} --gap 10.001").stdout)
+      == ["Short from 0 to 20.001 m, least shift 0 mV"]
+  })
+}
+
+fn short_titles(svg: Str) -> List<Text> { Chart(svg).bands("shortfall").map(band => band.title) }
+
+test "--width is from 1,100 to 1,000,000" with scenarios {
+  with_surveys(() => {
+    expect Chart(run_command(surveys).stdout).svg.get("width") == "1400"
+    expect run_command("{surveys} --width {each(1100, 1_000_000)} -o profile.svg")
+      == CommandResult {}
+    expect run_command("{surveys} --width 1099").exit_code == 2
+    expect run_command("{surveys} --width 1000001").exit_code == 2
+  })
+}
+
+test "a refused run leaves the last picture alone" with scenarios {
+  with_surveys(() => {
+    write_file("profile.svg", "last year's")
+    write_file("{each("native", "on", "off")}.csv", "{header}{each("0,-600,Z", "0,?,A")}\n")
+    expect run_command("{surveys} -o profile.svg").exit_code == 1
+    expect read_file("profile.svg") == "last year's"
+  })
+}
+
 test "--gap decides which readings have a native potential" with scenarios {
   with_surveys(() => {
     write_file("native.csv", "{header}0,-600,A\n10.001,-600,B\n")

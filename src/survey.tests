@@ -31,6 +31,47 @@ test "what can't be trusted is refused" {
   expect refusal("{header}0,1,\"A\n") == "line 2: a quote isn't closed"
 }
 
+test "a row or a header that could be read two ways is refused" {
+  // The first has a decimal comma.
+  expect refusal("{header}{each("1,5,-600,", "1,-600")}\n")
+    == "line 2: a row has a different number of cells than the header"
+  expect refusal("chainage_m,potential_mv,marker,Potential_mV\n0,-600,A,-700\n")
+    == "line 1: two columns have the same name"
+}
+
+type Potential = Int where -1_000_000_000 <= it <= 1_000_000_000
+type Chainage = Int where -1_000_000_000_000 <= it <= 1_000_000_000_000
+type Name = Int where 0 <= it < 6
+type Entry { at: Chainage, potential: Potential?, marker: Name? }
+
+const names: List<Text> = ["KP 1", "kp 1", "KP  1", "Valve, \"new\"", "two\nlines", "Straße"]
+
+fn Entry.row(self) -> Text {
+  meters = "{if @at < 0 { "-" } else { "" }}{@at.abs() / 1000}.{(@at.abs() % 1000).zero_pad(3)}"
+  potential = @potential.map(millivolts => "{millivolts}") else ""
+  marker = @marker.map(name => names[name].replace("\"", "\"\"")) else ""
+  "\" {marker} \",-1,{meters},{potential}\r\n"
+}
+
+test "rows are read back exactly, or else something is repeated or missing" (entries: List<Entry>) {
+  text = "Marker,depth,chainage_m,potential_mv\r\n" + entries.map(entry => entry.row()).join("")
+  readings = entries.filter_map(entry => Reading { at: entry.at, potential: try entry.potential })
+  markers = entries.filter_map(entry => (names[try entry.marker], Int(entry.at)))
+
+  if Map.of_pairs(markers).size < markers.size {
+    expect refusal(text).ends_with(" is repeated")
+  } else if readings.is_empty() {
+    expect refusal(text) == "there are no readings"
+  } else if Set.of(readings.map(reading => reading.at)).size < readings.size {
+    expect refusal(text).starts_with("there are two readings at ")
+  } else {
+    expect parse(text) == Survey {
+      readings: readings.sorted_by(reading => reading.at),
+      markers: Map.of_pairs(markers),
+    }
+  }
+}
+
 test "numbers are checked at both ends of their range" {
   sign = each("", "-")
   expect refusal("{header}{sign}1000000000,{sign}1000000000,\n") == "accepted"

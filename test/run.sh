@@ -21,6 +21,16 @@ expect_count 1 'Shift unknown from 1560 to 1590 m' saved.svg
 expect_count 1 'Short from 1590 to' saved.svg
 expect_count 11 'class=.marker' saved.svg
 
+# A survey isn't saved over under another name.
+ln -s off.csv soft.svg
+ln off.csv hard.svg
+for link in soft.svg hard.svg; do
+  status=0
+  draw --out "$link" 2> refusal || status=$?
+  [ "$status" = 2 ]
+  expect_count 1 'is one of the surveys' refusal
+done
+
 # Half a million readings in each survey, with a post every 300 m and two that aren't shared.
 sh "$make_surveys" 1000000
 draw --out long.svg 2> warnings
