@@ -27,6 +27,14 @@ pub data Chart { svg: Element, frame: Area, meters: Scale, millivolts: Scale }
 pub fn Chart.new(source: Str) -> Chart {
   svg = read_svg(source) catch e { panic("the picture isn't well formed near {e.near}") }
   texts = only(svg.with_value("id", "scales")).children
+  for title in ["Chainage (m)", "Potential (mV), more negative upward"] {
+    if not texts.any(text => text.text == title) { panic("no scale is titled {title}") }
+  }
+
+  if svg.children.any(part => part.attributes.has("transform")) {
+    panic("a part of the picture is moved off its scales")
+  }
+
   frame = only(svg.all("rect").filter(rect => rect.get("fill") == "none"))
   (left, top) = (frame.number("x"), frame.number("y"))
   Chart {

@@ -170,6 +170,37 @@ fn expect_bands(chart: Chart, profile: Profile) {
     == chart.key("Shift unknown").get("fill")
 }
 
+// The background comes first, and no band is painted over a trace.
+fn expect_layers(chart: Chart) {
+  parts = chart.svg.children
+  layers = parts.filter_map(part => {
+    if part.get("fill") == "#ffffff" { return 0 }
+    if part.get("id") == "grid" { return 1 }
+    if part.get("class") is "shortfall" | "unknown" { return 2 }
+    if part.get("id") is "on" | "off" | "native" | "criterion" { return 3 }
+    none
+  })
+
+  expect layers.is_sorted() and layers.count(layer => layer == 3) == 4
+}
+
+fn expect_summary(chart: Chart, profile: Profile) {
+  summary = chart.svg.all("text")[1].text
+  expect summary.contains("unknown in {profile.unknown.size} stretch") == (profile.unknown.size > 0)
+  least = profile.shortfalls.map(found => found.least_shift).min() else {
+    expect summary.starts_with("No known shift is under 100 mV.")
+    return
+  }
+
+  expect summary.starts_with("{profile.shortfalls.size} stretch")
+  expect profile.shortfalls.any(found => {
+    found.least_shift == least
+      and summary.contains(
+        "The worst, {report.describe_stretch(found.stretch)}, falls to {least} mV."
+      )
+  })
+}
+
 fn expect_ticks(chart: Chart, posts: [Post]) {
   ticks = chart.ticks()
   expect ticks.size == posts.size and ticks[0].label is not none
@@ -186,6 +217,8 @@ fn expect_true_picture(surveys: Surveys, max_step: Int, width: Width) {
   profile = Profile(surveys, max_step) catch _ { panic("the surveys can be aligned") }
   chart = Chart(draw(profile, width))
   expect_scales(chart)
+  expect_layers(chart)
+  expect_summary(chart, profile)
   expect_trace(chart, "On", profile.on)
   expect_trace(chart, "Instant off", profile.off)
   expect_trace(chart, "Native, aligned", profile.native)
