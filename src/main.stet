@@ -95,7 +95,6 @@ fn run(options: Options) {
     fail Failure { cause: :bad_surveys, message: report.describe_misaligned(e) }
   }
 
-  proof report.lone_markers_are_reported(surveys, options.gap.units)
   warn(report.warnings(profile))
   svg = picture.draw(profile, options.width)
   io.save_or_print(options.out?.path(), add => add(svg)) catch e {

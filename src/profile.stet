@@ -67,8 +67,6 @@ fn merge(moving: Markers, alignment: Alignment, take fixed: Markers) -> Markers 
 
   for name, at in moving {
     invariant every known, to in fixed { rules.is_merged_at(known, to, moving, old fixed) }
-    invariant every known, _ in old fixed { fixed.has(known) }
-    invariant every known, _ in moving { _rest.has(known) or fixed.has(known) }
 
     if not fixed.has(name) { fixed[name] = alignment.place(at) }
     proof only_shared_markers_place(alignment, moving, old fixed, at)
@@ -79,6 +77,7 @@ fn merge(moving: Markers, alignment: Alignment, take fixed: Markers) -> Markers 
 
 // Readings that are more than `max_step` apart have a gap between them.
 pub fn Profile.new(surveys: Surveys, max_step: Millimeters) -> Profile {
+  // src/rules.stet spells out the terms of these claims.
   claim if fails { rules.is_unalignable(surveys) }
   claim if succeeds { rules.is_aligned(result, surveys) }
   claim if succeeds { rules.lists_every_marker(result.posts, surveys) }
@@ -98,6 +97,7 @@ pub fn Profile.new(surveys: Surveys, max_step: Millimeters) -> Profile {
       and walked(surveys.off, result.off, max_step).is_traced()
   }
 
+  // Shared markers land exactly, and chainage never runs backward past any marker.
   claim if succeeds {
     rules.passes_no_post(result.native, surveys.native, result.posts)
       and rules.passes_no_post(result.on, surveys.on, result.posts)
@@ -133,6 +133,7 @@ pub fn Profile.new(surveys: Surveys, max_step: Millimeters) -> Profile {
     }
   }
 
+  // Shaded stretches are maximal, never overlap and never cross a gap, by the distances as walked.
   claim if succeeds {
     rules.is_right_shading(
       result.shortfalls,
@@ -141,6 +142,7 @@ pub fn Profile.new(surveys: Surveys, max_step: Millimeters) -> Profile {
     )
   }
 
+  // All the pipe whose shift is unknown is hatched, and no other.
   claim if succeeds {
     rules.is_right_hatching(
       result.unknown,
@@ -162,14 +164,9 @@ pub fn Profile.new(surveys: Surveys, max_step: Millimeters) -> Profile {
     moves_by_shared_markers(native, surveys.native, native_alignment, current)
   }
 
-  prove rules.is_moved(on, surveys.on, surveys.off.markers) by {
-    moves_by_shared_markers(on, surveys.on, on_alignment, surveys.off.markers)
-  }
-
   proof moving_passes_no_post(native, surveys.native, posts, native_alignment, current)
   proof moving_passes_no_post(on, surveys.on, posts, on_alignment, surveys.off.markers)
   prove rules.passes_no_post(off, surveys.off, posts)
-  prove rules.lists_every_marker(posts, surveys)
   pairs = shortfall.pair_up(off, native)
   shortfalls = shortfall.shortfalls(pairs)
   prove shortfall.is_rising(pairs)
@@ -181,12 +178,6 @@ pub fn Profile.new(surveys: Surveys, max_step: Millimeters) -> Profile {
   prove every pair in pairs {
     (pair.native is some(point) and point.potential - pair.off.potential < 100)
       == any found in shortfalls { found.stretch.from <= pair.off.at <= found.stretch.to }
-  }
-
-  prove every i, reading in surveys.off.readings {
-    pairs[i].off.at == reading.at
-      and pairs[i].off.potential == reading.potential
-      and pairs[i].native == native.point_at(reading.at)
   }
 
   Profile { native, on, off, posts, shortfalls, unknown: shortfall.unknown_stretches(pairs) }

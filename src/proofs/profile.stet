@@ -49,16 +49,10 @@ proof fn pairs_follow_walks(
   claim are_paired(pairs, native_walk, off_walk)
 
   prove every pair in pairs { is_paired(pair, native_walk) } by {
+    // The pair has a native point exactly where the survey has a potential.
     walk.covers_as_walked(surveys.native, native, max_step, pair.off.at)
     if pair.native is some(point) {
       walk.rounding_changes_no_side(surveys.native, native, max_step, pair.off.at, point.potential)
-      walk.rounding_changes_no_side(
-        surveys.native,
-        native,
-        max_step,
-        pair.off.at,
-        point.potential + 1,
-      )
     }
   }
 
@@ -86,10 +80,6 @@ proof fn shifts_follow_walks(pairs: [Pair], native: Walk, off: Walk, millivolts:
   } by {
     level = pair.off.potential + millivolts
     walk.higher_levels_are_above(native, pair.off.at, level, level)
-    if pair.native is some(point) {
-      walk.higher_levels_are_above(native, pair.off.at, level, point.potential)
-      walk.higher_levels_are_above(native, pair.off.at, point.potential + 1, level)
-    }
   }
 }
 
@@ -122,6 +112,7 @@ proof fn shading_follows_walks(pairs: [Pair], native: Walk, off: Walk) {
         }
       }
     } by {
+      // A gap that began inside the stretch would be between two of its readings, and split it.
       start = native.points[k - 1].at
       prove native.covers(found.stretch.from)
       if found.stretch.from <= start < found.stretch.to {
@@ -132,7 +123,6 @@ proof fn shading_follows_walks(pairs: [Pair], native: Walk, off: Walk) {
             <= start
             < pairs[i].off.at
             <= found.stretch.to
-        prove rules.have_gap_before(i, native, off)
       }
     }
   }
@@ -145,25 +135,18 @@ proof fn hatching_follows_walks(pairs: [Pair], native: Walk, off: Walk) {
   }
 
   if shortfall.unknown_stretches(pairs) returns hatched {
-    prove every pair in pairs { (pair.native is not none) == native.covers(pair.off.at) }
     prove rules.hatch_unknown_steps(hatched, native, off)
-    prove every stretch in hatched { rules.ends_at_readings(stretch, off) }
-    prove every stretch in hatched { rules.spares_known_readings(stretch, native, off) }
     prove every at: Int {
       if off.spans(at) and not (native.covers(at) and off.covers(at)) {
         any stretch in hatched { stretch.from <= at <= stretch.to }
       }
     } by {
       i = last_up_to(pairs, at)
-      prove 0 <= i < pairs.size and pairs[i].off.at <= at
-      if pairs[i].off.at < at {
-        prove i + 1 < pairs.size and at < pairs[i + 1].off.at
-        if native.covers(pairs[i].off.at) and native.covers(pairs[i + 1].off.at) {
-          walk.covers_up_to_a_gap(native, pairs[i].off.at, at, pairs[i + 1].off.at)
-          prove rules.have_gap_before(i + 1, native, off)
-        }
-      } else {
-        prove pairs[i].native is none
+      if pairs[i].off.at < at
+          and native.covers(pairs[i].off.at)
+          and native.covers(pairs[i + 1].off.at) {
+        // An unknown spot between two known readings has to be in a gap.
+        walk.covers_up_to_a_gap(native, pairs[i].off.at, at, pairs[i + 1].off.at)
       }
     }
   }

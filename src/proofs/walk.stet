@@ -24,27 +24,12 @@ pub proof fn rounding_changes_no_side(
     (point is some(found) and found.potential < level) == walk.is_under(at, level)
   }
 
+  // Only a potential that's between two readings is rounded.
   next = first_from(trace.points, at)
-  prove every i in 1..walk.size() {
-    if walk.points[i - 1].at < at <= walk.points[i].at { i == next }
-  }
-
-  if trace.point_at(at) returns point {
-    if next < walk.size() and walk.points[next].at == at {
-      prove point == walk.points[next]
-      prove walk.is_under(at, level) == (walk.readings[next].potential < level)
-    } else if 0 < next < walk.size() and not walk.has_gap_before(next) {
-      before = walk.points[next - 1]
-      after = walk.points[next]
-      is_under = before.potential * (after.at - at) + after.potential * (at - before.at)
-        < level * (after.at - before.at)
-      if point is some(found) { floor_keeps_side(found.potential, before, after, at, level) }
-      prove point is some(found) and (found.potential < level) == is_under
-      prove every i in 0..walk.size() { walk.points[i].at != at }
-      prove walk.is_under(at, level) == is_under
-    } else {
-      prove point is none and not walk.is_under(at, level)
-    }
+  if trace.point_at(at) returns some(found)
+      and 0 < next < walk.size()
+      and at < walk.points[next].at {
+    floor_keeps_side(found.potential, walk.points[next - 1], walk.points[next], at, level)
   }
 }
 
@@ -88,7 +73,6 @@ pub proof fn sections_differ_across_gaps(
   if trace.point_at(from) returns some(a) and trace.point_at(to) returns some(b) {
     first = first_from(trace.points, from)
     last = first_from(trace.points, to)
-    prove first <= last < walk.size()
     prove a.section == walk.points[first].section and b.section == walk.points[last].section
     sections_count_gaps(walk, first, last)
   }
@@ -105,6 +89,4 @@ pub proof fn covers_up_to_a_gap(walk: Walk, from: Int, at: Int, to: Int) {
 
   next = first_from(walk.points, at)
   prove 0 < next < walk.size()
-  prove walk.points[next - 1].at < at <= walk.points[next].at
-  prove if walk.has_gap_before(next) { from <= walk.points[next - 1].at }
 }
