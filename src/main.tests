@@ -150,6 +150,18 @@ test "--gap decides which readings have a native potential" with scenarios {
   })
 }
 
+test "pipe beyond the off survey's last reading is reported and hatched" with scenarios {
+  with_surveys(() => {
+    // The off crew walked on to B, but its meter had stopped.
+    write_file("off.csv", "{header}0,-750,A\n1,-750,\n6,,\n12,,B\n")
+    result = run_command(surveys)
+    expect result.stderr
+      == "shift-profile: the shift is unknown from 1 to 12 m, for lack of native or off readings\n"
+    expect Chart(result.stdout).bands("unknown").map(band => band.title)
+      == ["Shift unknown from 1 to 12 m"]
+  })
+}
+
 test "refuses surveys that can't be aligned" with scenarios {
   with_surveys(() => {
     write_file("native.csv", "{header}0,-600,B\n10,-600,A\n")
