@@ -57,15 +57,14 @@ fn axis_around(values: [Int], margin_share: Int, start: Int, end: Int) -> Axis {
 }
 
 fn Plot.new(profile: Profile, width: Width) -> Plot {
-  var chainages = profile.posts.map(post => post.at), potentials = List<Millivolts>()
+  var potentials = List<Millivolts>()
   for points in [profile.native.points[..], profile.on.points[..], profile.off.points[..]] {
-    chainages.append(points.map(point => point.at))
     potentials.append(points.map(point => point.potential))
   }
 
   potentials.append(profile.native.points.map(point => point.potential - criterion_pen.lift))
   Plot {
-    x: axis_around(chainages, 100, left, width - right_margin),
+    x: axis_around([profile.extent.from, profile.extent.to], 100, left, width - right_margin),
     y: axis_around(potentials, 16, top, bottom),
   }
 }

@@ -20,6 +20,7 @@ pub data Profile {
   on: Trace,
   off: Trace,
   posts: List<Post>,  // in order of chainage
+  extent: Stretch,    // from the first reading or post of any survey to the last
   shortfalls: List<Shortfall>,
   unknown: List<Stretch>,
 }
@@ -73,6 +74,17 @@ fn merge(moving: Markers, alignment: Alignment, take fixed: Markers) -> Markers 
   }
 
   fixed
+}
+
+fn extent_of(native: Trace, on: Trace, off: Trace, posts: [Post]) -> Stretch {
+  claim rules.is_extent(result, native, on, off, posts)
+
+  chainages = posts.map(post => post.at)
+    + native.points.map(point => point.at)
+    + on.points.map(point => point.at)
+    + off.points.map(point => point.at)
+  (some(from), some(to)) = (chainages.min(), chainages.max()) else panic("a survey has readings")
+  Stretch { from, to }
 }
 
 // Readings that are more than `max_step` apart have a gap between them.
@@ -142,10 +154,15 @@ pub fn Profile.new(surveys: Surveys, max_step: Millimeters) -> Profile {
     )
   }
 
+  claim if succeeds {
+    rules.is_extent(result.extent, result.native, result.on, result.off, result.posts)
+  }
+
   // All the pipe whose shift is unknown is hatched, and no other.
   claim if succeeds {
     rules.is_right_hatching(
       result.unknown,
+      result.extent,
       walked(surveys.native, result.native, max_step),
       walked(surveys.off, result.off, max_step),
     )
@@ -167,18 +184,20 @@ pub fn Profile.new(surveys: Surveys, max_step: Millimeters) -> Profile {
   proof moving_passes_no_post(native, surveys.native, posts, native_alignment, current)
   proof moving_passes_no_post(on, surveys.on, posts, on_alignment, surveys.off.markers)
   prove rules.passes_no_post(off, surveys.off, posts)
+  extent = extent_of(native, on, off, posts)
   pairs = shortfall.pair_up(off, native)
   shortfalls = shortfall.shortfalls(pairs)
   prove shortfall.is_rising(pairs)
   spec native_walk = walked(surveys.native, native, max_step)
   spec off_walk = walked(surveys.off, off, max_step)
   proof pairs_follow_walks(pairs, surveys, native, off, max_step)
-  proof hatching_follows_walks(pairs, native_walk, off_walk)
+  proof hatching_follows_walks(pairs, extent, native_walk, off_walk)
   proof shading_follows_walks(pairs, native_walk, off_walk)
   prove every pair in pairs {
     (pair.native is some(point) and point.potential - pair.off.potential < 100)
       == any found in shortfalls { found.stretch.from <= pair.off.at <= found.stretch.to }
   }
 
-  Profile { native, on, off, posts, shortfalls, unknown: shortfall.unknown_stretches(pairs) }
+  unknown = shortfall.unknown_stretches(pairs)
+  Profile { native, on, off, posts, extent, shortfalls, unknown }
 }

@@ -61,8 +61,13 @@ test "a marker in one survey is listed, and moves nothing" (kind: Kind, at: i8) 
   var profile = Profile(marked, 20)
   expect profile.posts.filter(post => not post.is_shared()).map(post => (post.name, post.found_in))
     == [("lone", [kind])]
+  lone = profile.posts.first_where(post => post.name == "lone")?.at else panic("it's listed")
   profile.posts.retain(post => post.is_shared())
-  expect profile == Profile(plain, 20)
+
+  // A post beyond the readings only makes the line longer.
+  var expected = Profile(plain, 20)
+  expected.extent = Stretch { from: min(lone, 0), to: max(lone, 20) }
+  expect profile == expected
 }
 
 // What the surveys found at one step along the line.

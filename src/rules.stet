@@ -177,11 +177,40 @@ pub spec fn gives_worst_shift(found: Shortfall, native: Walk, off: Walk) -> Bool
     }
 }
 
-pub spec fn is_right_hatching(hatched: [Stretch], native: Walk, off: Walk) -> Bool {
+// The stretch takes in every reading and post, and no more.
+pub spec fn is_extent(
+  extent: Stretch,
+  native: Trace,
+  on: Trace,
+  off: Trace,
+  posts: [Post],
+) -> Bool {
+  is_drawn_at(extent.from, native, on, off, posts)
+    and is_drawn_at(extent.to, native, on, off, posts)
+    and every at: Int {
+      if is_drawn_at(at, native, on, off, posts) { extent.from <= at <= extent.to }
+    }
+}
+
+spec fn is_drawn_at(at: Int, native: Trace, on: Trace, off: Trace, posts: [Post]) -> Bool {
+  (any point in native.points { point.at == at })
+    or (any point in on.points { point.at == at })
+    or (any point in off.points { point.at == at })
+    or (any post in posts { post.at == at })
+}
+
+pub spec fn is_right_hatching(
+  hatched: [Stretch],
+  extent: Stretch,
+  native: Walk,
+  off: Walk,
+) -> Bool {
   hatch_unknown_steps(hatched, native, off)
     and leave_no_unknown_bare(hatched, native, off)
+    and leave_no_end_bare(hatched, extent, off)
     and (every stretch in hatched {
-      ends_at_readings(stretch, off) and spares_known_readings(stretch, native, off)
+      ends_at_readings_or_missed_ends(stretch, extent, off)
+        and spares_known_readings(stretch, native, off)
     })
     and every j in 0..hatched.size {
       every i in 0..j { hatched[i].to <= hatched[j].from }
@@ -208,6 +237,28 @@ pub spec fn leave_no_unknown_bare(hatched: [Stretch], native: Walk, off: Walk) -
       any stretch in hatched { stretch.from <= at <= stretch.to }
     }
   }
+}
+
+// Nor can an end of the line that the off survey missed by more than the longest step.
+pub spec fn leave_no_end_bare(hatched: [Stretch], extent: Stretch, off: Walk) -> Bool {
+  (if off.starts_well_after(extent.from) {
+    any stretch in hatched {
+      stretch.from <= extent.from and off.points[0].at <= stretch.to
+    }
+  })
+    and if off.stops_well_before(extent.to) {
+      any stretch in hatched {
+        stretch.from <= off.points[off.size() - 1].at and extent.to <= stretch.to
+      }
+    }
+}
+
+pub spec fn ends_at_readings_or_missed_ends(stretch: Stretch, extent: Stretch, off: Walk) -> Bool {
+  stretch.from <= stretch.to
+    and ((any reading in off.readings { reading.at == stretch.from })
+      or (stretch.from == extent.from and off.starts_well_after(extent.from)))
+    and ((any reading in off.readings { reading.at == stretch.to })
+      or (stretch.to == extent.to and off.stops_well_before(extent.to)))
 }
 
 // A reading whose shift is known can only be one end of a longer stretch.

@@ -36,6 +36,16 @@ pub spec fn Walk.spans(self, at: Int) -> Bool {
   @size() > 0 and @points[0].at <= at <= @points[@size() - 1].at
 }
 
+// Whether a step from this chainage to the first reading would be a gap.
+pub spec fn Walk.starts_well_after(self, at: Int) -> Bool {
+  @size() > 0 and at < @points[0].at and @points[0].at - at > @max_step
+}
+
+// Whether a step from the last reading to this chainage would be a gap.
+pub spec fn Walk.stops_well_before(self, at: Int) -> Bool {
+  @size() > 0 and @points[@size() - 1].at < at and at - @points[@size() - 1].at > @max_step
+}
+
 // Whether a reading is at this chainage, or two with no gap between them are on either side.
 pub spec fn Walk.covers(self, at: Int) -> Bool {
   (any i in 0..@size() { @points[i].at == at }) or any i in 1..@size() {

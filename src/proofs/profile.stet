@@ -128,10 +128,10 @@ proof fn shading_follows_walks(pairs: [Pair], native: Walk, off: Walk) {
   }
 }
 
-proof fn hatching_follows_walks(pairs: [Pair], native: Walk, off: Walk) {
+proof fn hatching_follows_walks(pairs: [Pair], extent: Stretch, native: Walk, off: Walk) {
   require are_paired(pairs, native, off), pairs.size <= 1 << 48
   claim if shortfall.unknown_stretches(pairs) returns hatched {
-    rules.is_right_hatching(hatched, native, off)
+    rules.is_right_hatching(hatched, extent, native, off)
   }
 
   if shortfall.unknown_stretches(pairs) returns hatched {
