@@ -42,8 +42,9 @@ The proofs start from the three surveys as they were read, and stop at the profi
 - A stretch's least shift is that of its worst reading, rounded down.
 
 **Hatching**
-- Between the ends of the off survey, every spot that the off or the native survey missed is hatched.
-- The pipe between two neighboring off readings is hatched only if one of them has no native potential, or a gap is between them. Hatching begins and ends at off readings.
+- Between the first and last off readings, every spot that the off or the native survey missed is hatched.
+- If any reading or marker is more than `--gap` beyond an end of the off readings, all the pipe beyond that end is hatched. A shorter overhang isn't.
+- The pipe between two neighboring off readings is hatched only if one of them has no native potential, or a gap is between them. Hatching begins and ends at off readings or at the ends of the line.
 
 **The command**
 - Each survey is the one loaded for its own option, the gap is `--gap`, and the profile that's drawn is the one that these rules are about.

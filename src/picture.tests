@@ -80,6 +80,7 @@ test "every marker has a tick, and its name can't break the file" {
   off = walk("2,-700,<A&B>")
   svg = draw(Profile(Surveys { native, on: off, off }, 10), 1100)
   expect titles(svg) == [
+    "Shift unknown from 2 to 7 m",
     "marker &lt;A&amp;B&gt; at 2 m",
     "marker old\u{fffd}\u{fffd} at 7 m is only in the native survey",
   ]

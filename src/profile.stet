@@ -87,6 +87,18 @@ fn extent_of(native: Trace, on: Trace, off: Trace, posts: [Post]) -> Stretch {
   Stretch { from, to }
 }
 
+// Returns the pipe that needs a verdict. No two crews stop at the very same spot, so the off survey
+// counts as reaching an end of the line if the step to it wouldn't be a gap.
+fn line_to_judge(extent: Stretch, off: Trace, max_step: Millimeters) -> Stretch {
+  require off.points.size > 0
+
+  (first, last) = (off.points[0].at, off.points[off.points.size - 1].at)
+  Stretch {
+    from: if first - extent.from > max_step { extent.from } else { first },
+    to: if extent.to - last > max_step { extent.to } else { last },
+  }
+}
+
 // Readings that are more than `max_step` apart have a gap between them.
 pub fn Profile.new(surveys: Surveys, max_step: Millimeters) -> Profile {
   // src/rules.stet spells out the terms of these claims.
@@ -173,6 +185,7 @@ pub fn Profile.new(surveys: Surveys, max_step: Millimeters) -> Profile {
   spec current = current_markers
   native_alignment = align(:native, surveys.native.markers, current_markers)
   posts = surveys.posts(merge(surveys.native.markers, native_alignment, current_markers))
+  prove rules.lists_every_marker(posts, surveys)
 
   native = Trace(surveys.native, max_step).aligned(native_alignment)
   on = Trace(surveys.on, max_step).aligned(on_alignment)
@@ -184,20 +197,21 @@ pub fn Profile.new(surveys: Surveys, max_step: Millimeters) -> Profile {
   proof moving_passes_no_post(native, surveys.native, posts, native_alignment, current)
   proof moving_passes_no_post(on, surveys.on, posts, on_alignment, surveys.off.markers)
   prove rules.passes_no_post(off, surveys.off, posts)
-  extent = extent_of(native, on, off, posts)
   pairs = shortfall.pair_up(off, native)
   shortfalls = shortfall.shortfalls(pairs)
   prove shortfall.is_rising(pairs)
   spec native_walk = walked(surveys.native, native, max_step)
   spec off_walk = walked(surveys.off, off, max_step)
   proof pairs_follow_walks(pairs, surveys, native, off, max_step)
-  proof hatching_follows_walks(pairs, extent, native_walk, off_walk)
   proof shading_follows_walks(pairs, native_walk, off_walk)
   prove every pair in pairs {
     (pair.native is some(point) and point.potential - pair.off.potential < 100)
       == any found in shortfalls { found.stretch.from <= pair.off.at <= found.stretch.to }
   }
 
-  unknown = shortfall.unknown_stretches(pairs)
+  extent = extent_of(native, on, off, posts)
+  line = line_to_judge(extent, off, max_step)
+  proof hatching_follows_walks(pairs, line, extent, native_walk, off_walk)
+  unknown = shortfall.unknown_stretches(pairs, line)
   Profile { native, on, off, posts, extent, shortfalls, unknown }
 }

@@ -67,7 +67,25 @@ test "a marker in one survey is listed, and moves nothing" (kind: Kind, at: i8) 
   // A post beyond the readings only makes the line longer.
   var expected = Profile(plain, 20)
   expected.extent = Stretch { from: min(lone, 0), to: max(lone, 20) }
+  if lone < -20 { expected.unknown.push(Stretch { from: lone, to: 0 }) }
+  if lone > 40 { expected.unknown.push(Stretch { from: 20, to: lone }) }
   expect profile == expected
+}
+
+test "an end is unknown if any survey's reading or post is more than a step beyond the off ones" {
+  (at, unknown) = each((-10, List<(Int, Int)>()), (-11, [(-11, 0)]), (10, []), (11, [(0, 11)]))
+  plain = walk([(0, -600)], [("A", 0)])
+  with_post = walk([(0, -600)], [("A", 0), ("B", at)])
+  with_reading = walk([(min(at, 0), -600), (max(at, 0), -600)], [("A", 0)])
+  surveys = each(
+    Surveys { native: with_reading, on: plain, off: plain },
+    Surveys { native: plain, on: with_reading, off: plain },
+    Surveys { native: with_post, on: plain, off: plain },
+    Surveys { native: plain, on: with_post, off: plain },
+    Surveys { native: plain, on: plain, off: with_post },
+  )
+
+  expect Profile(surveys, 10).unknown.map(stretch => (stretch.from, stretch.to)) == unknown
 }
 
 // What the surveys found at one step along the line.

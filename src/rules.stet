@@ -185,6 +185,7 @@ pub spec fn is_extent(
   off: Trace,
   posts: [Post],
 ) -> Bool {
+  opaque
   is_drawn_at(extent.from, native, on, off, posts)
     and is_drawn_at(extent.to, native, on, off, posts)
     and every at: Int {

@@ -188,11 +188,17 @@ pub spec fn is_rising(pairs: [Pair]) -> Bool {
   }
 }
 
-// Returns where the shift can't be told: around off readings with no native potential, and across
-// gaps. Each stretch reaches to the nearest readings whose shift is known, if there are any.
-pub fn unknown_stretches(pairs: [Pair]) -> List<Stretch> {
-  claim if is_rising(pairs) { covers_unknown(result, pairs, pairs.size) }
-  claim if is_rising(pairs) { covers_only_unknown(result, pairs, pairs.size) }
+// Returns where on the line the shift can't be told: around off readings with no native potential,
+// across gaps, and beyond the outermost readings. Each stretch reaches to the nearest readings
+// whose shift is known, or else to the end of the line.
+pub fn unknown_stretches(pairs: [Pair], line: Stretch) -> List<Stretch> {
+  require pairs.size > 0
+  require line.from <= pairs[0].off.at, pairs[pairs.size - 1].off.at <= line.to
+  claim if is_rising(pairs) { covers_unknown(result, pairs, pairs.size, line) }
+  claim if is_rising(pairs) { covers_only_unknown(result, pairs, pairs.size, line) }
+  claim if is_rising(pairs) and pairs[pairs.size - 1].off.at < line.to {
+    any s in result { s.from <= pairs[pairs.size - 1].off.at and s.to == line.to }
+  }
 
   var stretches = List<Stretch>()
   for i, pair in pairs {
@@ -203,12 +209,17 @@ pub fn unknown_stretches(pairs: [Pair]) -> List<Stretch> {
     }
 
     // Whatever is unknown among the pairs seen so far is already covered.
-    invariant if is_rising(pairs) { covers_unknown(stretches, pairs, i) }
-    invariant if is_rising(pairs) { covers_only_unknown(stretches, pairs, i) }
+    invariant if is_rising(pairs) { covers_unknown(stretches, pairs, i, line) }
+    invariant if is_rising(pairs) { covers_only_unknown(stretches, pairs, i, line) }
+    invariant if is_rising(pairs) {
+      every s in stretches { i > 0 and s.to <= pairs[i - 1].off.at }
+    }
 
     at = pair.off.at
     if i == 0 {
-      if pair.native is none { stretches.push(Stretch { from: at, to: at }) }
+      if pair.native is none or line.from < at {
+        stretches.push(Stretch { from: line.from, to: at })
+      }
     } else if pairs[i - 1].native is none {
       stretches[stretches.size - 1].to = at
     } else if has_gap_between(pairs[i - 1], pair) {
@@ -216,11 +227,21 @@ pub fn unknown_stretches(pairs: [Pair]) -> List<Stretch> {
     }
   }
 
+  last = pairs[pairs.size - 1]
+  if last.native is none {
+    stretches[stretches.size - 1].to = line.to
+  } else if last.off.at < line.to {
+    stretches.push(Stretch { from: last.off.at, to: line.to })
+  }
+
   stretches
 }
 
-spec fn covers_unknown(stretches: [Stretch], pairs: [Pair], done: Int) -> Bool {
+spec fn covers_unknown(stretches: [Stretch], pairs: [Pair], done: Int, line: Stretch) -> Bool {
   done <= pairs.size
+    and (if done > 0 and line.from < pairs[0].off.at {
+      any s in stretches { s.from == line.from and pairs[0].off.at <= s.to }
+    })
     and (every i in 0..done {
       if pairs[i].native is none {
         any s in stretches { s.from <= pairs[i].off.at <= s.to }
@@ -233,9 +254,13 @@ spec fn covers_unknown(stretches: [Stretch], pairs: [Pair], done: Int) -> Bool {
     })
 }
 
-spec fn covers_only_unknown(stretches: [Stretch], pairs: [Pair], done: Int) -> Bool {
+spec fn covers_only_unknown(stretches: [Stretch], pairs: [Pair], done: Int, line: Stretch) -> Bool {
   done <= pairs.size
-    and (every s in stretches { runs_between_readings(s, pairs[..done]) })
+    and (every s in stretches {
+      s.from <= s.to
+        and (s.from == line.from or any i in 0..done { pairs[i].off.at == s.from })
+        and (s.to == line.to or any i in 0..done { pairs[i].off.at == s.to })
+    })
     // A reading whose shift is known can only be one end of a longer stretch.
     and (every s in stretches {
       every i in 0..done {

@@ -9,6 +9,10 @@ fn shaded(pairs: [Pair]) -> List<(Int, Int, Int)> {
   shortfalls(pairs).map(found => (found.stretch.from, found.stretch.to, found.least_shift))
 }
 
+fn hatched(pairs: [Pair], from: Int, to: Int) -> List<(Int, Int)> {
+  unknown_stretches(pairs, Stretch { from, to }).map(stretch => (stretch.from, stretch.to))
+}
+
 test "99 mV is short and 100 mV isn't" {
   expect shaded([pair(0, 100), pair(1, 99), pair(2, 100)]) == [(1, 1, 99)]
 }
@@ -30,7 +34,7 @@ test "a gap in either survey ends a stretch" {
 test "readings with no native potential are set apart" {
   pairs = [pair(0, 10), pair(1, none), pair(2, none), pair(3, 20)]
   expect shaded(pairs) == [(0, 0, 10), (3, 3, 20)]
-  expect unknown_stretches(pairs) == [Stretch { from: 0, to: 3 }]
+  expect hatched(pairs, 0, 3) == [(0, 3)]
 }
 
 test "the shift is unknown across a gap in either survey, and at uncovered ends" {
@@ -44,9 +48,14 @@ test "the shift is unknown across a gap in either survey, and at uncovered ends"
     pair(6, none, 1),
     pair(7, none, 2),
   ]
-  expect unknown_stretches(pairs).map(stretch => (stretch.from, stretch.to))
-    == [(0, 1), (2, 3), (3, 4), (5, 7)]
-  expect unknown_stretches([pair(9, none)]) == [Stretch { from: 9, to: 9 }]
+  expect hatched(pairs, 0, 7) == [(0, 1), (2, 3), (3, 4), (5, 7)]
+  expect hatched([pair(9, none)], 9, 9) == [(9, 9)]
+}
+
+test "the shift is unknown from the outermost known readings to the ends of the line" {
+  expect hatched([pair(5, 200), pair(6, 200)], 0, 9) == [(0, 5), (6, 9)]
+  expect hatched([pair(4, none), pair(5, 200), pair(6, none)], 0, 9) == [(0, 5), (5, 9)]
+  expect hatched([pair(5, none)], 0, 9) == [(0, 9)]
 }
 
 expect shaded([]) == []

@@ -11,6 +11,7 @@ spec fn is_paired(pair: Pair, native: Walk) -> Bool {
 }
 
 spec fn are_paired(pairs: [Pair], native: Walk, off: Walk) -> Bool {
+  opaque
   shortfall.is_rising(pairs)
     and native.is_in_order()
     and pairs.size == off.readings.size == off.points.size
@@ -128,13 +129,23 @@ proof fn shading_follows_walks(pairs: [Pair], native: Walk, off: Walk) {
   }
 }
 
-proof fn hatching_follows_walks(pairs: [Pair], extent: Stretch, native: Walk, off: Walk) {
-  require are_paired(pairs, native, off), pairs.size <= 1 << 48
-  claim if shortfall.unknown_stretches(pairs) returns hatched {
+proof fn hatching_follows_walks(
+  pairs: [Pair],
+  line: Stretch,
+  extent: Stretch,
+  native: Walk,
+  off: Walk,
+) {
+  require are_paired(pairs, native, off), 0 < pairs.size <= 1 << 48
+  require line.from
+    == if off.starts_well_after(extent.from) { extent.from } else { pairs[0].off.at }
+  require line.to
+    == if off.stops_well_before(extent.to) { extent.to } else { pairs[pairs.size - 1].off.at }
+  claim if shortfall.unknown_stretches(pairs, line) returns hatched {
     rules.is_right_hatching(hatched, extent, native, off)
   }
 
-  if shortfall.unknown_stretches(pairs) returns hatched {
+  if shortfall.unknown_stretches(pairs, line) returns hatched {
     prove rules.hatch_unknown_steps(hatched, native, off)
     prove every at: Int {
       if off.spans(at) and not (native.covers(at) and off.covers(at)) {
