@@ -20,7 +20,8 @@ pub fn Scale.pixel(self, value: Int) -> F64 {
 
 pub data Spot { x: F64, y: F64 }
 pub data Area { left: F64, right: F64, top: F64, bottom: F64 }
-pub data Band { title: Text, area: Area, path: Element, tab: Area? }
+pub data Tab { area: Area, path: Element }
+pub data Band { title: Text, area: Area, path: Element, tab: Tab? }
 pub data Tick { title: Text, x: F64, is_hollow: Bool, label: (F64, Text)? }
 pub data Chart { svg: Element, frame: Area, meters: Scale, millivolts: Scale }
 
@@ -121,7 +122,7 @@ pub fn Chart.bands(self, class: Str) -> List<Band> {
       title: only(group.all("title")).text,
       area: area(paths[0]),
       path: paths[0],
-      tab: paths.get(1).map(area),
+      tab: paths.get(1).map(path => Tab { area: area(path), path }),
     }
   })
 }

@@ -1,4 +1,4 @@
-import ./chart { Band, Chart, are_close }
+import ./chart { Band, Chart, Tab, are_close }
 import ./profile { Surveys }
 import ./survey
 import ./svg_reader { only }
@@ -83,7 +83,7 @@ test "a gap of 50 m can be found on a line of 100 km" {
 
   // The band itself is too narrow for its hatching, and looks like a grid line.
   expect band.area.right - band.area.left < 1
-  expect band.tab?.left == band.area.left
+  expect band.tab?.area.left == band.area.left
 }
 
 test "a protected line has no shading" {
@@ -161,6 +161,18 @@ fn expect_band(chart: Chart, band: Band, stretch: Stretch) {
 
   // Without an outline, a band of one reading couldn't be seen.
   expect band.path.get("stroke").starts_with("#")
+
+  // However narrow the band is, a solid tab between the legend and the plot shows where it is.
+  tab = band.tab else panic("nothing marks {band.title}")
+  expect tab.area.left == band.area.left and tab.area.right == band.area.right
+  expect tab.path.get("fill").starts_with("#") and tab.path.get("stroke") == tab.path.get("fill")
+  expect tab.path.get("opacity") == "" and tab.path.number("stroke-width") >= 3
+  expect 90 <= painted_rows(tab).0 and painted_rows(tab).1 < chart.frame.top
+}
+
+fn painted_rows(tab: Tab) -> (F64, F64) {
+  outline = tab.path.number("stroke-width") / 2
+  (tab.area.top - outline, tab.area.bottom + outline)
 }
 
 fn expect_bands(chart: Chart, profile: Profile) {
@@ -173,7 +185,6 @@ fn expect_bands(chart: Chart, profile: Profile) {
       == "Short {report.describe_stretch(found.stretch)}, least shift {found.least_shift} mV"
     expect band.path.get("fill") == css(shade.rgb())
     expect are_close(band.path.number("opacity"), shade.a)
-    expect band.tab?.left == band.area.left and band.tab?.right == band.area.right
   }
 
   hatched = chart.bands("unknown")
@@ -182,6 +193,13 @@ fn expect_bands(chart: Chart, profile: Profile) {
     expect_band(chart, hatched[i], stretch)
     expect hatched[i].title == "Shift unknown {report.describe_stretch(stretch)}"
     expect hatched[i].path.get("fill") == chart.key("Shift unknown").get("fill")
+  }
+
+  // A gap is often right beside a short stretch, so neither kind of tab may hide the other.
+  for short in shaded.filter_map(band => band.tab) {
+    for unknown in hatched.filter_map(band => band.tab) {
+      expect painted_rows(unknown).1 < painted_rows(short).0
+    }
   }
 
   expect "url(#{only(only(chart.svg.all("defs")).all("pattern")).get("id")})"
