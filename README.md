@@ -22,7 +22,7 @@ Each survey is a CSV file like this. A row has a reading, a marker or both, and 
 Markers that the native survey and this year's don't share are reported on standard error, and so is pipe whose shift is unknown. The exit code is 0 if the picture was made, 1 if a survey is invalid or can't be aligned, 2 for a wrong option or an unreadable file, and 3 if the picture couldn't be written.
 
 ## Reading the picture
-More negative potentials are higher up, and the off trace has to reach the dashed line. A shaded stretch goes from faint amber, for a worst shift just under 100 mV, to red, for none at all. Hatching means that the shift is unknown. In a browser, point at a stretch or a marker tick for its exact chainage.
+More negative potentials are higher up, and the off trace has to reach the dashed line. A shaded stretch goes from faint amber, for a worst shift just under 100 mV, to red, for none at all. Hatching means that the shift is unknown. Each stretch also has a tab above the plot, gray if it's unknown, which shows even where the stretch is thinner than a pixel. In a browser, point at a stretch or a marker tick for its exact chainage.
 
 ## What's proved
 The proofs start from the three surveys as they were read, and stop at the profile that's handed to the drawing code. They hold for every run that gets that far. Most are claims on `Profile.new` in src/profile.stet, whose terms are in src/rules.stet.

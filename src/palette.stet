@@ -12,6 +12,8 @@ pub const on: Rgb = off.mix(srgb(0x19c2b0), 0.65)
 // The line that the off trace has to reach is made from the native trace, and blends the two.
 pub const criterion: Rgb = native.mix(off, 0.45)
 
+pub const unknown: Rgb = srgb(0x6b727e)
+
 const near_miss: Rgba = srgb(0xf2a900).with_alpha(0.24)
 const no_shift: Rgba = srgb(0xd01c1f).with_alpha(0.4)
 

@@ -16,6 +16,8 @@ const height = 660
 const left = 84
 const right_margin = 44
 const top = 112
+const unknown_tabs = top - 15  // Each kind of tab has a row, so that neither hides the other.
+const shortfall_tabs = top - 7
 const bottom = 500
 const marker_rail = 552
 const marker_label_spacing = 18.0
@@ -146,18 +148,23 @@ fn hatched(path: Str) -> Html {
   "<path d='{path}' fill='url(#hatch)' stroke='#b9bec7' stroke-width='0.6'/>"
 }
 
-// The solid tab above the band lets a narrow stretch be found on a long line.
+// A solid tab above its band lets a narrow stretch be found on a long line.
+fn Plot.tab(self, stretch: Stretch, y: Int, color: Rgb) -> Html {
+  "<path d='{@band(stretch, y, y + 3)}' fill='{css(color)}' stroke='{css(color)}' stroke-width='3'/>"
+}
+
 fn Plot.shortfall(self, found: Shortfall) -> Html {
-  color = css(palette.shade(found.least_shift).rgb())
+  tab = @tab(found.stretch, shortfall_tabs, palette.shade(found.least_shift).rgb())
   """
-    <g class='shortfall'><title>Short {report.describe_stretch(found.stretch)}, least shift {found.least_shift} mV</title>{shaded(@band(found.stretch, top, bottom), found.least_shift)}<path d='{@band(found.stretch, top - 7, top - 4)}' fill='{color}' stroke='{color}' stroke-width='3'/></g>
+    <g class='shortfall'><title>Short {report.describe_stretch(found.stretch)}, least shift {found.least_shift} mV</title>{shaded(@band(found.stretch, top, bottom), found.least_shift)}{tab}</g>
 
     """
 }
 
 fn Plot.unknown(self, stretch: Stretch) -> Html {
+  tab = @tab(stretch, unknown_tabs, palette.unknown)
   """
-    <g class='unknown'><title>Shift unknown {report.describe_stretch(stretch)}</title>{hatched(@band(stretch, top, bottom))}</g>
+    <g class='unknown'><title>Shift unknown {report.describe_stretch(stretch)}</title>{hatched(@band(stretch, top, bottom))}{tab}</g>
 
     """
 }
