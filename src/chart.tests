@@ -131,6 +131,35 @@ fn moved_right_by(element: Element) -> F64 {
   number(element.get("transform").trim_prefix("translate(").cut(' ').0)
 }
 
+// Returns the corners of a marker's label, whose letters are this many ems wide on average.
+pub fn label_corners(label: Element, ems: F64) -> List<Spot> {
+  (moved, some(turned)) = label.get("transform").cut_text(") rotate(") else panic("it's level")
+  (x, some(y)) = moved.trim_prefix("translate(").cut(' ') else panic("{moved} has no y")
+  if label.get("text-anchor") != "end" { panic("the label doesn't end at its tick") }
+
+  (angle, size) = (number(turned.trim_suffix(")")).to_radians(), label.number("font-size"))
+  (length, baseline) = (F64(label.text.char_count()) * ems * size, label.number("dy"))
+  var corners = List<Spot>()
+  for along in [-length, 0.0] {
+    for down in [baseline - size, baseline + size / 4] {
+      corners.push(Spot {
+        x: number(x) + along * angle.cos() - down * angle.sin(),
+        y: number(y) + along * angle.sin() + down * angle.cos(),
+      })
+    }
+  }
+
+  corners
+}
+
+pub fn Chart.page(self) -> Area {
+  Area { left: 0, right: @svg.number("width"), top: 0, bottom: @svg.number("height") }
+}
+
+pub fn Chart.marker_labels(self) -> List<Element> {
+  @svg.with_value("class", "marker").flat_map(group => group.all("text"))
+}
+
 pub fn Chart.ticks(self) -> List<Tick> {
   @svg.with_value("class", "marker").map(group => {
     tick = only(group.all("g"))

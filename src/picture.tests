@@ -1,4 +1,4 @@
-import ./chart { Band, Chart, Tab, are_close }
+import ./chart { Band, Chart, Tab, are_close, label_corners }
 import ./profile { Surveys }
 import ./survey
 import ./svg_reader { only }
@@ -111,6 +111,14 @@ test "a tick is at its marker's chainage" {
 test "labels that would collide are left out" {
   posts = [0, 17, 18, 19, 40].map(at => Post { name: "A", at, found_in: [:off] })
   expect unit_plot.labeled(posts) == [true, false, true, false, true]
+}
+
+test "a label in capitals fits on the page" {
+  one = walk("0,-600,1234 WOODMOOR ROAD")
+  chart = Chart(draw(Profile(Surveys { native: one, on: one, off: one }, 10), 1100))
+
+  // In Helvetica and Arial, that name is 12 ems long.
+  expect label_corners(only(chart.marker_labels()), 12.0 / 18).all(spot => chart.page().has(spot))
 }
 
 expect shorten("é".repeat(18)) == "é".repeat(18)
