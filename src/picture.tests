@@ -257,6 +257,13 @@ fn expect_ticks(chart: Chart, posts: [Post]) {
   }
 }
 
+// The widest letters, such as W or a Chinese character, take one em.
+fn expect_whole_labels(chart: Chart) {
+  for label in chart.marker_labels() {
+    expect label_corners(label, 1).all(spot => chart.page().has(spot))
+  }
+}
+
 fn expect_true_picture(surveys: Surveys, max_step: Int, width: Width) {
   profile = Profile(surveys, max_step) catch _ { panic("the surveys can be aligned") }
   chart = Chart(draw(profile, width))
@@ -269,6 +276,7 @@ fn expect_true_picture(surveys: Surveys, max_step: Int, width: Width) {
   expect_trace(chart, "100 mV from native", profile.native, lift: 100)
   expect_bands(chart, profile)
   expect_ticks(chart, profile.posts)
+  expect_whole_labels(chart)
 }
 
 // What one survey found at one place along the line, and how far its wheel went to get there.
@@ -312,6 +320,15 @@ test "everything is drawn where the labeled scales say" (
   }
 
   expect_true_picture(surveys, 3 * unit, width)
+}
+
+type NameSize = Int where 1 <= it <= 40
+
+test "labels of any length are on the page" (first: NameSize, last: NameSize, width: Narrow) {
+  line = walk("0,-600,{"W".repeat(first)}\n5,-600,{"桩".repeat(last)}")
+  chart = Chart(draw(Profile(Surveys { native: line, on: line, off: line }, 10_000), width))
+  expect chart.marker_labels().size == 2
+  expect_whole_labels(chart)
 }
 
 test "the widest picture is exact, even of a millimeter that's far from zero" {
