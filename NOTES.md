@@ -25,5 +25,5 @@
 - The shift is taken at each off reading. The native potential there is interpolated between its two neighbors and rounded down, and never taken across a gap or beyond the native survey's ends. If alignment squeezes several native readings onto that very spot, the first one counts.
 - A shaded stretch runs from its first short reading to its last, so one reading is a hairline. A hatched one reaches to the nearest readings whose shift is known, or else to the end of the line.
 - Reports and ticks give chainage after alignment.
-- Every marker has a tick. A label is left out where it would collide with the one before, and cut to 18 characters.
+- Every marker has a tick. A label is left out where it would collide with the one before, and cut to 18 characters. The picture is as tall as its longest name needs.
 - `--out` is saved whole or not at all, and may not be one of the surveys.

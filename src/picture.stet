@@ -12,7 +12,6 @@ import ./units { Millivolts, in_meters }
 // In pixels. The heading and the legend need the least of these.
 pub type Width = Int where 1100 <= it <= 1_000_000
 
-const height = 660
 const left = 84
 const right_margin = 44
 const top = 112
@@ -20,6 +19,9 @@ const unknown_tabs = top - 15  // Each kind of tab has a row, so that neither hi
 const shortfall_tabs = top - 7
 const bottom = 500
 const marker_rail = 552
+const label_top = marker_rail + 12
+const label_font_size = 11
+const label_angle = -70  // This is steep enough for the longest label to fit in the left margin.
 const marker_label_spacing = 18.0
 const max_label_chars = 18
 
@@ -186,10 +188,16 @@ fn shorten(name: Str) -> Text {
   name.char_list()[..max_label_chars - 1].map(char => "{char}").join("") + "…"
 }
 
+// The font is the viewer's, so each letter gets as much room as the widest ones need.
+fn height_for(posts: [Post]) -> Int {
+  longest = posts.map(post => shorten(post.name).char_count()).max() else 0
+  label_top + label_font_size * (longest + 1)
+}
+
 fn Plot.marker(self, post: Post, is_labeled: Bool) -> Html {
   x = px(@x.pixel(post.at))
   label: Html = if is_labeled {
-    "<text transform='translate({x} {marker_rail + 12}) rotate(-50)' dy='4' text-anchor='end' font-size='11'>{shorten(post.name)}</text>"
+    "<text transform='translate({x} {label_top}) rotate({label_angle})' dy='4' text-anchor='end' font-size='{label_font_size}'>{shorten(post.name)}</text>"
   } else {
     ""
   }
@@ -237,6 +245,7 @@ fn legend() -> Html {
 
 pub fn draw(profile: Profile, width: Width) -> Text {
   plot = Plot(profile, width)
+  height = height_for(profile.posts)
 
   // The worst stretches are drawn last, so that they're on top where several share a pixel.
   bands = profile.unknown.map(stretch => plot.unknown(stretch))
