@@ -19,6 +19,16 @@ test "a spreadsheet's export is read, whatever its order" {
   expect survey.markers == Map.of_pairs([("A", 2000)])
 }
 
+test "a survey isn't refused for its notes" {
+  expected = parse("{header}0,-600,A\n")
+  expect parse(
+    each(
+      "chainage_m,potential_mv,marker,note\n0,-600,A,\n,,,battery changed\n",
+      "chainage_m,units,potential_mv,units,marker\n0,m,-600,mV,A\n",
+    )
+  ) == expected
+}
+
 test "what can't be trusted is refused" {
   expect refusal("") == "there's no chainage_m column"
   expect refusal("chainage_m,potential_mv\n0,1\n") == "there's no marker column"
