@@ -82,6 +82,25 @@ test "rows are read back exactly, or else something is repeated or missing" (ent
   }
 }
 
+type Word = Int where 0 <= it < 6
+type Place = Int where 0 <= it <= 3
+type OtherColumn { place: Place, cells: [Word; 6] }
+
+const words: List<Text> = ["", "note", " Note", "-5", "\"a,b\"", "A"]
+
+test "other columns change nothing, whatever they're called or hold" (others: List<OtherColumn>) {
+  last_row = each("3,-620,", "?,-620,", "3,,A")
+  plain = "{header}0,-600,A\n,,\n1,,B\n2,,\n{last_row}"
+  var rows = plain.lines().map(line => line.split(',').map(cell => "{cell}"))
+  for other in others {
+    for i, word in other.cells { rows[i].insert(other.place, words[word]) }
+  }
+
+  widened = rows.map(row => row.join(",")).join("\n")
+  expect refusal(widened) == refusal(plain)
+  if refusal(plain) == "accepted" { expect parse(widened) == parse(plain) }
+}
+
 test "numbers are checked at both ends of their range" {
   sign = each("", "-")
   expect refusal("{header}{sign}1000000000,{sign}1000000000,\n") == "accepted"
