@@ -21,7 +21,7 @@
 - Marker names have to match exactly, apart from spaces around them.
 - A survey is refused if it has no readings, two readings at one chainage, or one marker twice. A row with a blank potential isn't a reading, and doesn't by itself make a gap.
 - Chainage has at most 3 decimals and is within ±1,000,000,000 m. A potential is within ±1,000,000,000 mV. `--width` is from 1,100 to 1,000,000.
-- Column names may be in any case and order, and other columns are ignored. No two may have the same name, and every row has as many cells as the header.
+- Column names may be in any case and order, and other columns are ignored. None of the three may be there twice, and every row has as many cells as the header. A row that's blank in all three is skipped.
 - The shift is taken at each off reading. The native potential there is interpolated between its two neighbors and rounded down, and never taken across a gap or beyond the native survey's ends. If alignment squeezes several native readings onto that very spot, the first one counts.
 - A shaded stretch runs from its first short reading to its last, so one reading is a hairline. A hatched one reaches to the nearest readings whose shift is known, or else to the end of the line.
 - Reports and ticks give chainage after alignment.

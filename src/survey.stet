@@ -16,9 +16,6 @@ pub data Survey { readings: List<Reading>, markers: Markers }
 
 pub data InvalidSurvey { message: Text }
 
-data Row { chainage_m: Text, potential_mv: Text, marker: Text }
-Row is csv.Csv
-
 fn invalid_line(line: Int, problem: Str) -> InvalidSurvey {
   InvalidSurvey { message: "line {line}: {problem}" }
 }
@@ -42,29 +39,44 @@ fn parse_potential(cell: Str, line: Int) -> Millivolts {
   potential
 }
 
-fn read_rows(text: Str, edit readings: List<Reading>, edit markers: Markers) {
-  var rows = csv.named_reader(text, ',')
-  rows.rename_columns(name => name.trim().lower_ascii())
-  for column in csv.column_names<Row>() {
-    if not rows.names.has(column) { fail InvalidSurvey { message: "there's no {column} column" } }
+fn find_column(header: [Text], name: Str, line: Int) -> Int {
+  names = header.map(cell => cell.trim().lower_ascii())
+  if names.count(other => other == name) > 1 {
+    fail csv.ParseError { line, kind: :duplicate_column }
   }
 
+  names.find(name) else fail InvalidSurvey { message: "there's no {name} column" }
+}
+
+// This finds its own columns, since `csv.named_reader` refuses a repeated name even in the others.
+fn read_rows(text: Str, edit readings: List<Reading>, edit markers: Markers) {
+  var rows = csv.reader(text, ',')
+  header: List<Text> = if rows.next() { rows.row } else { [] }
+  chainage_column = find_column(header, "chainage_m", rows.line)
+  potential_column = find_column(header, "potential_mv", rows.line)
+  marker_column = find_column(header, "marker", rows.line)
+
   while rows.next() {
+    if rows.row.size != header.size {
+      fail csv.ParseError { line: rows.line, kind: :wrong_cell_count }
+    }
+
+    chainage = rows.row[chainage_column].trim()
+    potential = rows.row[potential_column].trim()
+    marker = rows.row[marker_column].trim()
+
     // A spreadsheet saves a blank row as commas.
-    if rows.row.all(cell => cell.is_blank()) { continue }
+    if chainage.is_empty() and potential.is_empty() and marker.is_empty() { continue }
 
-    row = rows.decode<Row>(csv.RecordOptions { trim_cells: true })
-    at = parse_chainage(row.chainage_m, rows.line)
-    if not row.potential_mv.is_empty() {
-      readings.push(Reading { at, potential: parse_potential(row.potential_mv, rows.line) })
+    at = parse_chainage(chainage, rows.line)
+    if not potential.is_empty() {
+      readings.push(Reading { at, potential: parse_potential(potential, rows.line) })
     }
 
-    if row.marker.is_empty() { continue }
-    if markers.has(row.marker) {
-      fail invalid_line(rows.line, "marker {row.marker} is repeated")
-    }
+    if marker.is_empty() { continue }
+    if markers.has(marker) { fail invalid_line(rows.line, "marker {marker} is repeated") }
 
-    markers[row.marker] = at
+    markers[marker] = at
   }
 }
 
@@ -75,7 +87,6 @@ pub fn parse(text: Str) -> Survey {
     fail match e {
       InvalidSurvey(invalid) => invalid
       csv.ParseError(broken) => invalid_line(broken.line, "{broken.kind.message()}")
-      csv.RecordError(broken) => InvalidSurvey { message: "{broken}" }
     }
   }
 
