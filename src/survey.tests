@@ -19,6 +19,13 @@ test "a spreadsheet's export is read, whatever its order" {
   expect survey.markers == Map.of_pairs([("A", 2000)])
 }
 
+test "a space of any kind around a cell or a column's name doesn't count" {
+  s = each(" ", "\t", "\u{a0}", "\u{202f}", "\u{3000}")
+  expected = parse("{header}0,-600,KP 1\n2,-610,\n")
+  expect parse("{header}0,-600,{s}KP 1{s}\n2,-610,{s}\n") == expected
+  expect parse("{s}chainage_m,potential_mv,marker{s}\n0{s},{s}-600,KP 1\n2,-610,\n") == expected
+}
+
 test "a survey isn't refused for its notes" {
   expected = parse("{header}0,-600,A\n")
   expect parse(
