@@ -1,5 +1,6 @@
 // One walk along the line, and how it's read from CSV.
 import csv
+import unicode
 import ./units { Meters, Millimeters, Millivolts, in_meters }
 
 // These are far beyond any real pipeline or voltmeter. They keep later arithmetic from overflowing.
@@ -40,7 +41,7 @@ fn parse_potential(cell: Str, line: Int) -> Millivolts {
 }
 
 fn find_column(header: [Text], name: Str, line: Int) -> Int {
-  names = header.map(cell => cell.trim().lower_ascii())
+  names = header.map(cell => unicode.trim(cell).lower_ascii())
   if names.count(other => other == name) > 1 {
     fail csv.ParseError { line, kind: :duplicate_column }
   }
@@ -61,9 +62,9 @@ fn read_rows(text: Str, edit readings: List<Reading>, edit markers: Markers) {
       fail csv.ParseError { line: rows.line, kind: :wrong_cell_count }
     }
 
-    chainage = rows.row[chainage_column].trim()
-    potential = rows.row[potential_column].trim()
-    marker = rows.row[marker_column].trim()
+    chainage = unicode.trim(rows.row[chainage_column])
+    potential = unicode.trim(rows.row[potential_column])
+    marker = unicode.trim(rows.row[marker_column])
 
     // A spreadsheet saves a blank row as commas.
     if chainage.is_empty() and potential.is_empty() and marker.is_empty() { continue }
