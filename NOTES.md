@@ -6,6 +6,10 @@
 - **Which is "the current survey" if on and off disagree about a marker?** Here it's the off survey. The on survey is aligned to it first, which changes nothing if they come from one walk. A marker in either of them then counts as one of the current survey's.
 - **Should a marker that only the on survey lends be able to stop a run?** Its place on the off survey's chainage is an estimate. If that falls on the wrong side of a nearby marker that only the off survey has, and the native survey has both, the surveys are refused, though each crew passed its posts in the right order. Here that stands, since the other way is to leave a shared marker out of the alignment. The message names the two markers, and removing either gets past it.
 - **What about pipe whose shift can't be told?** That's a gap in the off survey, a part of it that the native survey doesn't cover, or an end of the line that it misses by more than `--gap`. The line goes from the first reading or marker of any survey to the last. Such pipe isn't shaded. It's reported and hatched, so that nobody takes it for protected pipe. That goes too for pipe that only the native survey has, because this year's crew walked just a section.
+- **Should implausible surveys get a warning?** Here they get none, since SPEC.md gives no limits. A native survey without its minus signs, or `--on` and `--off` swapped, can give "No known shift is under 100 mV" for pipe that's short. A native marker typed as 50 m for 500 m stretches that span tenfold, and can move a shaded stretch by hundreds of meters. The alternative is to warn of positive potentials, of an off trace that's more negative than the on one, and of a span that's stretched by more than a set share.
+- **Should the shift be judged at native readings too?** Here it's judged only at off readings. If the native survey is the closer spaced, a native dip between two off readings can put the dashed line above the off trace with no shading. The alternative is to interpolate the off potential there.
+- **Should two markers at one spot be able to stop a run?** If the native crew noted two posts at one chainage and this year's has them a meter apart, the surveys are refused, since both can't land exactly. The alternative is to align by one of them and report the other.
+- **Should files that aren't UTF-8 be read?** Here they're refused as unreadable, and so is a spreadsheet's Windows export with one "°" in a note. The alternative is to guess the encoding, which could misspell a marker.
 
 ## Rules that must always hold
 1. After alignment, a marker that both surveys share is exactly where the current survey has it.
