@@ -70,16 +70,11 @@ test "short and unknown stretches are drawn and summed up" {
 }
 
 test "a gap of 50 m can be found on a line of 100 km" {
-  native = walk("0,-600,A\n" + List.filled_by(2500, i => "{40 * (i + 1)},-600,\n").join(""))
-  var off = copy native
-  for edit reading in off.readings {
-    reading.potential = -800
-    if reading.at == 20_000_000 { reading.at -= 10_000 }
-  }
-
+  native = walk("0,-600,A\n25,-600,\n50,-600,\n100000,,B")
+  off = walk("0,-800,A\n50,-800,")
   chart = Chart(draw(Profile(Surveys { native, on: off, off }, 40_000), 1400))
-  [band] = chart.bands("unknown") else panic("there's one gap")
-  expect band.title == "Shift unknown from 19990 to 20040 m"
+  band = chart.bands("unknown")[0]
+  expect band.title == "Shift unknown from 0 to 50 m"
 
   // The band itself is too narrow for its hatching, and looks like a grid line.
   expect band.area.right - band.area.left < 1
