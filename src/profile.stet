@@ -185,7 +185,7 @@ pub fn Profile.new(surveys: Surveys, max_step: Millimeters) -> Profile {
   spec current = current_markers
   native_alignment = align(:native, surveys.native.markers, current_markers)
   posts = surveys.posts(merge(surveys.native.markers, native_alignment, current_markers))
-  prove rules.lists_every_marker(posts, surveys)
+  prove rules.lists_every_marker(posts, surveys)  // This is quick here, and slow at the end.
 
   native = Trace(surveys.native, max_step).aligned(native_alignment)
   on = Trace(surveys.on, max_step).aligned(on_alignment)

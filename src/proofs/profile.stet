@@ -79,6 +79,7 @@ proof fn shifts_follow_walks(pairs: [Pair], native: Walk, off: Walk, millivolts:
     rules.shifts_under(off.readings[i], millivolts, native)
       == (pair.native is some(point) and point.potential - pair.off.potential < millivolts)
   } by {
+    // A potential can only be under a level where the native survey has one.
     level = pair.off.potential + millivolts
     walk.higher_levels_are_above(native, pair.off.at, level, level)
   }
