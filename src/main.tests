@@ -162,6 +162,40 @@ test "pipe beyond the off survey's last reading is reported and hatched" with sc
   })
 }
 
+// Writes the three surveys from their rows, and runs the command on them.
+fn run_on(native: Str, on: Str, off: Str, options: Str = "-o profile.svg") -> CommandResult {
+  write_file("native.csv", "{header}{native}\n")
+  write_file("on.csv", "{header}{on}\n")
+  write_file("off.csv", "{header}{off}\n")
+  run_command("{surveys} {options}")
+}
+
+// A run that saves its picture, with just these warnings.
+fn warned(warnings: [Text]) -> CommandResult {
+  CommandResult { stderr: warnings.map(warning => "shift-profile: {warning}\n").join("") }
+}
+
+test "warns of a survey in which more than half of the readings are above 0 mV" with scenarios {
+  with_surveys(() => {
+    native = "0,-600,A\n5,-600,\n10,-600,B"
+    on = "0,-900,A\n5,-900,\n10,-900,B"
+    expect run_on("0,600,A\n5,600,\n10,600,B", on, "0,-610,A\n5,-610,\n10,-610,B")
+      == warned(["the native survey has 3 of 3 readings above 0 mV: are its minus signs missing?"])
+    expect run_on(
+      native,
+      "0,0,A\n2,900,\n5,900,\n7,-900,\n10,900,B",
+      "0,-750,A\n5,-750,\n10,-750,B",
+    ) == warned(["the on survey has 3 of 5 readings above 0 mV: are its minus signs missing?"])
+
+    // A row with just a marker isn't a reading.
+    expect run_on(native, on, "0,,A\n5,1,\n10,,B")
+      == warned(["the off survey has 1 of 1 readings above 0 mV: are its minus signs missing?"])
+
+    // Exactly half isn't enough, and 0 mV isn't above 0 mV.
+    expect run_on(native, on, "0,750,A\n3,750,\n5,0,\n10,-750,B") == warned([])
+  })
+}
+
 test "refuses surveys that can't be aligned" with scenarios {
   with_surveys(() => {
     write_file("native.csv", "{header}0,-600,B\n10,-600,A\n")

@@ -2,6 +2,7 @@
 part proofs/profile
 
 import ./alignment { Alignment, Unalignable, are_shared_markers, only_shared_markers_place }
+import ./doubt { Doubts }
 import ./rules
 import ./shortfall { Pair, Shortfall, Stretch }
 import ./survey { Markers, Survey }
@@ -23,6 +24,7 @@ pub data Profile {
   extent: Stretch,    // from the first reading or post of any survey to the last
   shortfalls: List<Shortfall>,
   unknown: List<Stretch>,
+  doubts: Doubts,
 }
 
 pub data Misaligned { survey: Kind, reason: Unalignable }
@@ -213,5 +215,11 @@ pub fn Profile.new(surveys: Surveys, max_step: Millimeters) -> Profile {
   line = line_to_judge(extent, off, max_step)
   proof hatching_follows_walks(pairs, line, extent, native_walk, off_walk)
   unknown = shortfall.unknown_stretches(pairs, line)
-  Profile { native, on, off, posts, extent, shortfalls, unknown }
+  doubts = Doubts {
+    signs: doubt.missing_signs(:native, surveys.native)
+      + doubt.missing_signs(:on, surveys.on)
+      + doubt.missing_signs(:off, surveys.off),
+  }
+
+  Profile { native, on, off, posts, extent, shortfalls, unknown, doubts }
 }

@@ -1,4 +1,5 @@
 // The words for what the engineer should know about the surveys.
+import ./doubt { Doubts, MissingSigns, Tally }
 import ./profile { Kind, Misaligned, Post, Profile, Surveys }
 import ./rules
 import ./shortfall { Stretch, required_shift }
@@ -34,6 +35,15 @@ pub fn describe_misaligned(failure: Misaligned) -> Text {
   "can't align the {failure.survey.name} survey with {other}: {why}"
 }
 
+fn describe_tally(tally: Tally) -> Text { "{tally.count} of {tally.total} readings" }
+
+fn describe_signs(signs: MissingSigns) -> Text {
+  "the {signs.survey.name} survey has {describe_tally(signs.positive)} above 0 mV: "
+    + "are its minus signs missing?"
+}
+
+fn describe_doubts(doubts: Doubts) -> List<Text> { doubts.signs.map(describe_signs) }
+
 pub fn warnings(profile: Profile) -> List<Text> {
   claim every post in profile.posts {
     if post.found_in is [kind] {
@@ -41,12 +51,16 @@ pub fn warnings(profile: Profile) -> List<Text> {
     }
   }
 
-  claim result.size == profile.posts.count(post => not post.is_shared()) + profile.unknown.size
+  claim result.size
+    == profile.posts.count(post => not post.is_shared())
+      + profile.unknown.size
+      + describe_doubts(profile.doubts).size
 
   profile.posts.filter(post => not post.is_shared()).map(describe_post)
     + profile.unknown.map(stretch => {
       "the shift is unknown {describe_stretch(stretch)}, for lack of native or off readings"
     })
+    + describe_doubts(profile.doubts)
 }
 
 // Whether each marker that's in only one survey has a line that says so.
