@@ -185,7 +185,11 @@ test "warns of a survey in which more than half of the readings are above 0 mV" 
       native,
       "0,0,A\n2,900,\n5,900,\n7,-900,\n10,900,B",
       "0,-750,A\n5,-750,\n10,-750,B",
-    ) == warned(["the on survey has 3 of 5 readings above 0 mV: are its minus signs missing?"])
+    )
+      == warned([
+        "the on survey has 3 of 5 readings above 0 mV: are its minus signs missing?",
+        swapped("3 of 3"),
+      ])
 
     // A row with just a marker isn't a reading.
     expect run_on(native, on, "0,,A\n5,1,\n10,,B")
@@ -193,6 +197,40 @@ test "warns of a survey in which more than half of the readings are above 0 mV" 
 
     // Exactly half isn't enough, and 0 mV isn't above 0 mV.
     expect run_on(native, on, "0,750,A\n3,750,\n5,0,\n10,-750,B") == warned([])
+  })
+}
+
+fn swapped(tally: Str) -> Text {
+  "the off survey is at least as negative as the on survey at {tally} readings: are they swapped?"
+}
+
+test "warns if off is at least as negative as on at more than half of its readings" with scenarios {
+  with_surveys(() => {
+    expect run_command("--native native.csv --on off.csv --off on.csv -o profile.svg")
+      == warned([swapped("3 of 3")])
+    expect run_command("--native native.csv --on off.csv --off off.csv -o profile.svg")
+      == warned([swapped("3 of 3")])
+
+    // The on trace is at -800.5 mV at 5 m, and has no potential at 15 m.
+    (native, on) = ("0,-600,A\n10,-600,B\n15,-600,", "0,-650,A\n10,-951,B")
+    expect run_on(native, on, "0,-900,A\n5,-801,\n10,-900,B\n15,-900,")
+      == warned([swapped("2 of 3")])
+    expect run_on(native, on, "0,-900,A\n5,-800,\n10,-900,B\n15,-900,") == warned([])
+
+    // Exactly half isn't enough.
+    expect run_on(native, on, "0,-900,A\n10,-900,B\n15,-900,") == warned([])
+  })
+}
+
+test "off is compared with the aligned on trace, and never in its gaps" with scenarios {
+  with_surveys(() => {
+    (native, off) = ("0,-600,A\n10,-600,B", "0,-900,A\n4,-700,\n6,-700,\n10,-900,B")
+    on = "100,-800,A\n111,-800,B"
+    expect run_on(native, on, off) == warned([swapped("2 of 2")])
+    expect run_on(native, on, off, "--gap 11 -o profile.svg") == warned([])
+
+    // Where nothing can be compared, there's nothing to warn of.
+    expect run_on(native, "0,,A\n5,-600,\n10,,B", off) == warned([])
   })
 }
 

@@ -219,6 +219,7 @@ pub fn Profile.new(surveys: Surveys, max_step: Millimeters) -> Profile {
     signs: doubt.missing_signs(:native, surveys.native)
       + doubt.missing_signs(:on, surveys.on)
       + doubt.missing_signs(:off, surveys.off),
+    swap: doubt.swap(on, off),
   }
 
   Profile { native, on, off, posts, extent, shortfalls, unknown, doubts }

@@ -42,7 +42,16 @@ fn describe_signs(signs: MissingSigns) -> Text {
     + "are its minus signs missing?"
 }
 
-fn describe_doubts(doubts: Doubts) -> List<Text> { doubts.signs.map(describe_signs) }
+fn describe_swap(swap: Tally) -> Text {
+  "the off survey is at least as negative as the on survey at {describe_tally(swap)}: "
+    + "are they swapped?"
+}
+
+fn describe_doubts(doubts: Doubts) -> List<Text> {
+  var lines = doubts.signs.map(describe_signs)
+  if doubts.swap is some(swap) { lines.push(describe_swap(swap)) }
+  lines
+}
 
 pub fn warnings(profile: Profile) -> List<Text> {
   claim every post in profile.posts {
