@@ -105,6 +105,7 @@ test "reports a lone marker of each survey, at its chainage after alignment" wit
       "shift-profile: marker N at 1.2 m is only in the native survey",
       "shift-profile: marker O at 3 m is only in the on survey",
       "shift-profile: marker F at 7 m is only in the off survey",
+      "shift-profile: markers A and B are 24 m apart in the on survey and 12 m in the off survey",
     ]
   })
 }
@@ -231,6 +232,64 @@ test "off is compared with the aligned on trace, and never in its gaps" with sce
 
     // Where nothing can be compared, there's nothing to warn of.
     expect run_on(native, "0,,A\n5,-600,\n10,,B", off) == warned([])
+  })
+}
+
+test "warns of a marker typed as 50 m for 500 m" with scenarios {
+  with_surveys(() => {
+    expect run_on(
+      "0,-600,A\n50,-600,B\n1000,-600,C",
+      "0,-950,A\n500,-950,B\n1000,-950,C",
+      "0,-750,A\n500,-650,B\n1000,-750,C",
+      "--gap 1000 -o profile.svg",
+    )
+      == warned([
+        "markers A and B are 50 m apart in the native survey and 500 m in this year's",
+        "markers B and C are 950 m apart in the native survey and 500 m in this year's",
+      ])
+  })
+}
+
+test "a distance may change by 10 m, or by a tenth of the aligned one" with scenarios {
+  with_surveys(() => {
+    (aligned, allowed, too_far) = each(
+      ("100", "110", "110.001"),
+      ("50", "60", "60.001"),
+      ("50", "40", "39.999"),
+      ("500", "550", "550.001"),
+      ("500", "450", "449.999"),
+    )
+    (native, off) = ("0,-600,A\n{aligned},-600,B", "0,-750,A\n{aligned},-750,B")
+    options = "--gap 1000 -o profile.svg"
+    expect run_on(native, "0,-950,A\n{allowed},-950,B", off, options) == warned([])
+    expect run_on(native, "0,-950,A\n{too_far},-950,B", off, options) == warned([
+      "markers A and B are {too_far} m apart in the on survey and {aligned} m in the off survey",
+    ])
+  })
+}
+
+// The rows are out of order, B and its twin are at one spot, and only the on survey lends C.
+test "the warnings about doubtful surveys come last, and in order" with scenarios {
+  with_surveys(() => {
+    expect run_on(
+      "300,600,D\n200,600,C\n150,,Old\n100,600,B\n100,,Twin\n0,600,A",
+      "500,700,D\n300,700,C\n100,700,B\n100,,Twin\n0,700,A",
+      "0,650,A\n50,650,B\n50,,Twin\n50.5,650,\n130,650,D\n131,650,",
+      "--gap 1000 -o profile.svg",
+    )
+      == warned([
+        "marker Old at 70 m is only in the native survey",
+        "the shift is unknown from 130 to 131 m, for lack of native or off readings",
+        "the native survey has 4 of 4 readings above 0 mV: are its minus signs missing?",
+        "the on survey has 4 of 4 readings above 0 mV: are its minus signs missing?",
+        "the off survey has 5 of 5 readings above 0 mV: are its minus signs missing?",
+        swapped("4 of 4"),
+        "markers A and B are 100 m apart in the native survey and 50 m in this year's",
+        "markers Twin and C are 100 m apart in the native survey and 40 m in this year's",
+        "markers C and D are 100 m apart in the native survey and 40 m in this year's",
+        "markers A and B are 100 m apart in the on survey and 50 m in the off survey",
+        "markers Twin and D are 400 m apart in the on survey and 80 m in the off survey",
+      ])
   })
 }
 

@@ -220,6 +220,8 @@ pub fn Profile.new(surveys: Surveys, max_step: Millimeters) -> Profile {
       + doubt.missing_signs(:on, surveys.on)
       + doubt.missing_signs(:off, surveys.off),
     swap: doubt.swap(on, off),
+    spans: doubt.distorted_spans(:native, native_alignment)
+      + doubt.distorted_spans(:on, on_alignment),
   }
 
   Profile { native, on, off, posts, extent, shortfalls, unknown, doubts }

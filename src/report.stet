@@ -1,5 +1,5 @@
 // The words for what the engineer should know about the surveys.
-import ./doubt { Doubts, MissingSigns, Tally }
+import ./doubt { Doubts, MissingSigns, Span, Tally }
 import ./profile { Kind, Misaligned, Post, Profile, Surveys }
 import ./rules
 import ./shortfall { Stretch, required_shift }
@@ -25,14 +25,18 @@ spec fn says_is_only_in(line: Text, name: Text, kind: Kind) -> Bool {
   line.starts_with("marker {name} at ") and line.ends_with(" is only in the {kind.name} survey")
 }
 
+// Names the survey that this one is aligned to.
+fn aligned_to(kind: Kind) -> Str {
+  if kind is :native { "this year's" } else { "the off survey" }
+}
+
 pub fn describe_misaligned(failure: Misaligned) -> Text {
-  other = if failure.survey is :native { "this year's" } else { "the off survey" }
   why = match failure.reason {
     :no_shared_marker => "they share no marker"
     :out_of_order(a, b) => "markers {a} and {b} aren't in the same order in both"
   }
 
-  "can't align the {failure.survey.name} survey with {other}: {why}"
+  "can't align the {failure.survey.name} survey with {aligned_to(failure.survey)}: {why}"
 }
 
 fn describe_tally(tally: Tally) -> Text { "{tally.count} of {tally.total} readings" }
@@ -47,10 +51,16 @@ fn describe_swap(swap: Tally) -> Text {
     + "are they swapped?"
 }
 
+fn describe_span(span: Span) -> Text {
+  "markers {span.start.marker} and {span.end.marker} are "
+    + "{in_meters(span.walked_length())} m apart in the {span.survey.name} survey "
+    + "and {in_meters(span.aligned_length())} m in {aligned_to(span.survey)}"
+}
+
 fn describe_doubts(doubts: Doubts) -> List<Text> {
   var lines = doubts.signs.map(describe_signs)
   if doubts.swap is some(swap) { lines.push(describe_swap(swap)) }
-  lines
+  lines + doubts.spans.map(describe_span)
 }
 
 pub fn warnings(profile: Profile) -> List<Text> {
