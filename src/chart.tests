@@ -156,6 +156,31 @@ pub fn Chart.page(self) -> Area {
   Area { left: 0, right: @svg.number("width"), top: 0, bottom: @svg.number("height") }
 }
 
+// Returns the lines of text above the legend, from the top down.
+pub fn Chart.heading(self) -> List<Element> {
+  @svg.all("text").filter(text => text.number("y") < @frame.top).sorted_by(text => text.number("y"))
+}
+
+// Returns the line under the title and the summary, if there is one.
+pub fn Chart.caution(self) -> Text? { @heading().get(2)?.text }
+
+// Returns the room that a level line of text takes, if each letter is as wide as the widest.
+pub fn text_area(text: Element) -> Area {
+  (x, y, size) = (text.number("x"), text.number("y"), text.number("font-size"))
+  Area {
+    left: x,
+    right: x + F64(text.text.char_count()) * size,
+    top: y - size,
+    bottom: y + size / 4,
+  }
+}
+
+// No key's symbol or words reach more than 8 pixels above its middle.
+pub fn Chart.legend_top(self) -> F64 {
+  first_key = only(@svg.with_value("id", "legend")).children[0]
+  number(first_key.get("transform").trim_suffix(")").cut(' ').1 else "") - 8
+}
+
 pub fn Chart.marker_labels(self) -> List<Element> {
   @svg.with_value("class", "marker").flat_map(group => group.all("text"))
 }

@@ -293,6 +293,28 @@ test "the warnings about doubtful surveys come last, and in order" with scenario
   })
 }
 
+test "the picture names just the kinds of warning that were given" with scenarios {
+  with_surveys(() => {
+    (native, on, caution) = each(
+      ("0,-600,A\n10,-600,B", "0,-900,A\n10,-900,B", none),
+      ("0,600,A\n10,600,B", "0,-900,A\n10,-900,B", some("minus signs")),
+      ("0,-600,A\n10,-600,B", "0,-700,A\n10,-700,B", some("on against off")),
+      ("0,-600,A\n30,-600,B", "0,-900,A\n10,-900,B", some("marker distances")),
+      ("0,-600,A\n10,-600,B", "0,900,A\n10,900,B", some("minus signs, on against off")),
+      ("0,600,A\n10,600,B", "0,-900,A\n30,-900,B", some("minus signs, marker distances")),
+      ("0,-600,A\n30,-600,B", "0,-700,A\n30,-700,B", some("on against off, marker distances")),
+      (
+        "0,600,A\n30,600,B",
+        "0,900,A\n10,900,B",
+        some("minus signs, on against off, marker distances"),
+      ),
+    )
+    result = run_on(native, on, "0,-750,A\n10,-750,B", "--gap 30")
+    expect result.exit_code == 0 and result.stderr.is_empty() == (caution is none)
+    expect Chart(result.stdout).caution() == caution.map(kinds => "Check the surveys: {kinds}.")
+  })
+}
+
 test "refuses surveys that can't be aligned" with scenarios {
   with_surveys(() => {
     write_file("native.csv", "{header}0,-600,B\n10,-600,A\n")

@@ -13,6 +13,7 @@ pub const on: Rgb = off.mix(srgb(0x19c2b0), 0.65)
 pub const criterion: Rgb = native.mix(off, 0.45)
 
 pub const unknown: Rgb = srgb(0x6b727e)
+pub const caution: Rgb = srgb(0xc01015)
 
 const near_miss: Rgba = srgb(0xf2a900).with_alpha(0.24)
 const no_shift: Rgba = srgb(0xd01c1f).with_alpha(0.4)

@@ -226,6 +226,21 @@ fn Plot.markers(self, posts: [Post]) -> Html {
     """
 }
 
+// The title and the summary move up to make room for a caution, so that nothing below them moves.
+fn heading(profile: Profile) -> Html {
+  caution = report.caution(profile.doubts)
+  (title_y, summary_y) = if caution is none { (34, 56) } else { (24, 44) }
+  lines: Html = """
+    <text x='{left}' y='{title_y}' font-size='20' font-weight='bold'>Polarization shift profile</text>
+    <text x='{left}' y='{summary_y}' font-size='13' fill='#4b525e'>{report.summary(profile)}</text>
+    """
+  words = caution else return lines
+  """
+    {lines}
+    <text x='{left}' y='64' font-size='15' font-weight='bold' fill='{css(palette.caution)}'>{words}</text>
+    """
+}
+
 fn legend() -> Html {
   var keys =
     [on_pen, off_pen, criterion_pen, native_pen].map(pen => (pen.stroke("M0,0h24"), pen.label))
@@ -260,8 +275,7 @@ pub fn draw(profile: Profile, width: Width) -> Text {
     <svg xmlns='http://www.w3.org/2000/svg' width='{width}' height='{height}' viewBox='0 0 {width} {height}' font-family='Helvetica, Arial, sans-serif' font-size='12' fill='#1d222b'>
     <defs><pattern id='hatch' width='6' height='6' patternUnits='userSpaceOnUse' patternTransform='rotate(45)'><path d='M3,0v6' stroke='#b9bec7'/></pattern></defs>
     <rect width='{width}' height='{height}' fill='#ffffff'/>
-    <text x='{left}' y='34' font-size='20' font-weight='bold'>Polarization shift profile</text>
-    <text x='{left}' y='56' font-size='13' fill='#4b525e'>{report.summary(profile)}</text>
+    {heading(profile)}
     {legend()}
     {plot.grid()}
     {bands}{traces}{plot.markers(profile.posts)}</svg>

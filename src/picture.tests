@@ -1,4 +1,5 @@
-import ./chart { Band, Chart, Tab, are_close, label_corners }
+import ./chart { Band, Chart, Tab, are_close, label_corners, text_area }
+import ./doubt { Doubts }
 import ./profile { Surveys }
 import ./survey
 import ./svg_reader { only }
@@ -240,6 +241,22 @@ fn expect_summary(chart: Chart, profile: Profile) {
   })
 }
 
+// No line of the heading covers another or the legend, and a caution stands out from the summary.
+fn expect_heading(chart: Chart, doubts: Doubts) {
+  lines = chart.heading()
+  expect chart.caution() == report.caution(doubts) and lines.size <= 3
+  var free_from = 0.0
+  for area in lines.map(text_area) {
+    expect free_from <= area.top and area.bottom <= chart.legend_top()
+    free_from = area.bottom
+  }
+
+  [_, summary, caution] = lines else return
+  expect 0 <= text_area(caution).left and text_area(caution).right <= chart.page().right
+  expect caution.number("font-size") > summary.number("font-size")
+  expect caution.get("font-weight") == "bold"
+}
+
 fn expect_ticks(chart: Chart, posts: [Post]) {
   ticks = chart.ticks()
   expect ticks.size == posts.size and ticks[0].label is not none
@@ -265,6 +282,7 @@ fn expect_true_picture(surveys: Surveys, max_step: Int, width: Width) {
   expect_scales(chart)
   expect_layers(chart)
   expect_summary(chart, profile)
+  expect_heading(chart, profile.doubts)
   expect_trace(chart, "On", profile.on)
   expect_trace(chart, "Instant off", profile.off)
   expect_trace(chart, "Native, aligned", profile.native)
@@ -324,6 +342,21 @@ test "labels of any length are on the page" (first: NameSize, last: NameSize, wi
   chart = Chart(draw(Profile(Surveys { native: line, on: line, off: line }, 10_000), width))
   expect chart.marker_labels().size == 2
   expect_whole_labels(chart)
+}
+
+test "the longest caution fits at every width, and changes only the heading" {
+  width: Width = each(1100, 1400, 1_000_000)
+  (native, current) = (walk("0,600,A\n50,600,B"), walk("0,-650,A\n5,700,\n500,-750,B"))
+  surveys = Surveys { native, on: current, off: current }
+  expect_true_picture(surveys, 100_000, width)
+
+  profile = Profile(surveys, 100_000)
+  doubted = draw(profile, width)
+  trusted = draw(Profile { ..profile, doubts: Doubts { signs: [], swap: none, spans: [] } }, width)
+  expect Chart(doubted).caution()
+    == "Check the surveys: minus signs, on against off, marker distances."
+  expect Chart(trusted).heading().map(line => line.get("y")) == ["34", "56"]
+  expect doubted.lines()[..3] + doubted.lines()[6..] == trusted.lines()[..3] + trusted.lines()[5..]
 }
 
 test "the widest picture is exact, even of a millimeter that's far from zero" {

@@ -115,3 +115,14 @@ pub fn summary(profile: Profile) -> Text {
 
   sentences.join(" ")
 }
+
+// The picture gets passed on without the warnings, so this line of it names their kinds.
+pub fn caution(doubts: Doubts) -> Text? {
+  var kinds = List<Text>()
+  if not doubts.signs.is_empty() { kinds.push("minus signs") }
+  if doubts.swap is not none { kinds.push("on against off") }
+  if not doubts.spans.is_empty() { kinds.push("marker distances") }
+  if kinds.is_empty() { return none }
+
+  "Check the surveys: {kinds.join(", ")}."
+}

@@ -20,6 +20,17 @@ expect_count 1 'Short from .* to 1560 m' saved.svg
 expect_count 1 'Shift unknown from 1560 to 1590 m' saved.svg
 expect_count 1 'Short from 1590 to' saved.svg
 expect_count 11 'class=.marker' saved.svg
+expect_count 0 'Check the surveys' saved.svg
+
+# Without its minus signs, the native survey would clear the whole line.
+tr -d - < native.csv > unsigned.csv
+"$PROGRAM" --native unsigned.csv --on on.csv --off off.csv > unsigned.svg 2> warnings
+expect_count 1 'are its minus signs missing' warnings
+expect_count 1 '>Check the surveys: minus signs.<' unsigned.svg
+
+"$PROGRAM" --native native.csv --on off.csv --off on.csv > swapped.svg 2> warnings
+expect_count 1 'are they swapped' warnings
+expect_count 1 '>Check the surveys: on against off.<' swapped.svg
 
 # A survey isn't saved over under another name.
 ln -s off.csv soft.svg
@@ -36,6 +47,7 @@ sh "$make_surveys" 1000000
 draw --out long.svg 2> warnings
 expect_count 3336 'class=.marker' long.svg
 expect_count 1 '</svg>' long.svg
+expect_count 0 'Check the surveys' long.svg
 [ "$(wc -c < long.svg)" -lt 3000000 ]
 
 # The widest picture of that line has the same stretches and ticks.
