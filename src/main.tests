@@ -332,6 +332,25 @@ test "refuses surveys that can't be aligned" with scenarios {
   })
 }
 
+fn refused(message: Str) -> CommandResult {
+  CommandResult { exit_code: 1, stderr: "shift-profile: {message}\n" }
+}
+
+test "says so if two markers are at one spot in one survey and apart in the other" with scenarios {
+  with_surveys(() => {
+    together = "0,-600,A\n5,-600,B\n5,,C\n10,-600,D"
+    (on, off) = ("0,-950,A\n5,-950,B\n6,,C\n10,-950,D", "0,-750,A\n5,-750,B\n6,,C\n10,-750,D")
+    expect run_on(together, on, off) == refused(
+      "can't align the native survey with this year's: "
+        + "markers B and C are at one spot in the native survey and apart in this year's"
+    )
+    expect run_on(on, together, off) == refused(
+      "can't align the on survey with the off survey: "
+        + "markers B and C are at one spot in the on survey and apart in the off survey"
+    )
+  })
+}
+
 test "says which file is wrong or missing" with scenarios {
   with_surveys(() => {
     expect run_command("--native x --on on.csv --off off.csv")
