@@ -46,6 +46,18 @@ pub spec fn cannot_align(moving: Markers, fixed: Markers) -> Bool {
   (every marker, _ in moving { not fixed.has(marker) }) or have_conflict(moving, fixed)
 }
 
+pub spec fn is_true_reason(reason: Unalignable, moving: Markers, fixed: Markers) -> Bool {
+  match reason {
+    :no_shared_marker => every marker, _ in moving { not fixed.has(marker) }
+    :out_of_order(a, b) =>
+      are_shared(a, b, moving, fixed) and moving[a] < moving[b] and fixed[a] > fixed[b]
+  }
+}
+
+spec fn are_shared(a: Text, b: Text, moving: Markers, fixed: Markers) -> Bool {
+  moving.has(a) and fixed.has(a) and moving.has(b) and fixed.has(b)
+}
+
 fn shared_markers(moving: Markers, fixed: Markers) -> List<Tie> {
   claim are_shared_markers(result, moving, fixed)
 
@@ -60,6 +72,7 @@ fn shared_markers(moving: Markers, fixed: Markers) -> List<Tie> {
 pub fn Alignment.new(moving: Markers, fixed: Markers) -> Alignment {
   claim if succeeds { are_shared_markers(result.ties, moving, fixed) }
   claim if fails { cannot_align(moving, fixed) }
+  claim if fails Unalignable(reason) { is_true_reason(reason, moving, fixed) }
 
   ties = shared_markers(moving, fixed).sorted_by(tie => tie.from)
   if ties.is_empty() { fail Unalignable.no_shared_marker }
