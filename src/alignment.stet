@@ -13,7 +13,7 @@ pub type Alignment { pub readonly ties: List<Tie> }
     every i in 0..j { can_follow(@ties[i], @ties[j]) }
   }
 
-pub type Unalignable = no_shared_marker | out_of_order(Text, Text)
+pub type Unalignable = no_shared_marker | out_of_order(Text, Text) | at_one_spot(Text, Text)
 
 // One spot can't move to two places, and nothing may move past what's ahead of it.
 fn can_follow(earlier: Tie, later: Tie) -> Bool {
@@ -51,6 +51,8 @@ pub spec fn is_true_reason(reason: Unalignable, moving: Markers, fixed: Markers)
     :no_shared_marker => every marker, _ in moving { not fixed.has(marker) }
     :out_of_order(a, b) =>
       are_shared(a, b, moving, fixed) and moving[a] < moving[b] and fixed[a] > fixed[b]
+    :at_one_spot(a, b) =>
+      are_shared(a, b, moving, fixed) and moving[a] == moving[b] and fixed[a] != fixed[b]
   }
 }
 
@@ -77,9 +79,10 @@ pub fn Alignment.new(moving: Markers, fixed: Markers) -> Alignment {
   ties = shared_markers(moving, fixed).sorted_by(tie => tie.from)
   if ties.is_empty() { fail Unalignable.no_shared_marker }
   for i in 1..ties.size {
-    if not can_follow(ties[i - 1], ties[i]) {
-      fail Unalignable.out_of_order(ties[i - 1].marker, ties[i].marker)
-    }
+    (earlier, later) = (ties[i - 1], ties[i])
+    if can_follow(earlier, later) { continue }
+    if earlier.from == later.from { fail Unalignable.at_one_spot(earlier.marker, later.marker) }
+    fail Unalignable.out_of_order(earlier.marker, later.marker)
   }
 
   Alignment { ties }

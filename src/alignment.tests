@@ -34,5 +34,5 @@ test "markers that no stretch can satisfy are refused" {
   fixed = markers([("A", 0), ("B", 100)])
   expect Alignment(markers([("C", 0)]), fixed) fails :no_shared_marker
   expect Alignment(markers([("A", 100), ("B", 0)]), fixed) fails :out_of_order("B", "A")
-  expect Alignment(markers([("A", 5), ("B", 5)]), fixed) fails :out_of_order("A", "B")
+  expect Alignment(markers([("A", 5), ("B", 5)]), fixed) fails :at_one_spot("A", "B")
 }

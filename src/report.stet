@@ -34,6 +34,8 @@ pub fn describe_misaligned(failure: Misaligned) -> Text {
   why = match failure.reason {
     :no_shared_marker => "they share no marker"
     :out_of_order(a, b) => "markers {a} and {b} aren't in the same order in both"
+    :at_one_spot(a, b) => "markers {a} and {b} are at one spot in the {failure.survey.name} survey "
+      + "and apart in {aligned_to(failure.survey)}"
   }
 
   "can't align the {failure.survey.name} survey with {aligned_to(failure.survey)}: {why}"
