@@ -351,6 +351,21 @@ test "says so if two markers are at one spot in one survey and apart in the othe
   })
 }
 
+// Each crew passed its posts in order, but the on survey puts B beyond the off survey's C.
+test "says so if a refusal rests on a marker's estimated place" with scenarios {
+  with_surveys(() => {
+    expect run_on(
+      "0,-600,A\n50,,B\n52,,C\n100,-600,D",
+      "0,-950,A\n53,,B\n100,-950,D",
+      "0,-750,A\n52,,C\n100,-750,D",
+    )
+      == refused(
+        "can't align the native survey with this year's: markers B and C aren't in the same order "
+          + "in both; the place of B is estimated from the on survey"
+      )
+  })
+}
+
 test "says which file is wrong or missing" with scenarios {
   with_surveys(() => {
     expect run_command("--native x --on on.csv --off off.csv")
