@@ -18,6 +18,7 @@ None.
 - The current survey's chainage is the off survey's. The on survey is aligned to it first, and a marker in either of them then counts as this year's. The place of one that the off survey lacks is an estimate.
 - Stretching is linear between shared markers, to the nearest millimeter. Beyond the outermost ones a survey only slides, so one shared marker is enough.
 - Surveys are refused if they share no marker, if two shared markers are in a different order, or if two are at one spot in the survey that's being aligned and apart in the other. An estimated place counts like any other, so it can stop a run though each crew passed its posts in order.
+- A refusal says which of those it is. If it's over two markers, it also says of each one that the off survey lacks that its place is estimated.
 
 **Reading the files**
 - A file that isn't UTF-8 is refused as unreadable.

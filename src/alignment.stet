@@ -15,6 +15,13 @@ pub type Alignment { pub readonly ties: List<Tie> }
 
 pub type Unalignable = no_shared_marker | out_of_order(Text, Text) | at_one_spot(Text, Text)
 
+pub fn Unalignable.markers(self) -> List<Text> {
+  match self {
+    :no_shared_marker => []
+    :out_of_order(a, b) | :at_one_spot(a, b) => [a, b]
+  }
+}
+
 // One spot can't move to two places, and nothing may move past what's ahead of it.
 fn can_follow(earlier: Tie, later: Tie) -> Bool {
   if earlier.from == later.from { return earlier.to == later.to }

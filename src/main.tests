@@ -363,6 +363,12 @@ test "says so if a refusal rests on a marker's estimated place" with scenarios {
         "can't align the native survey with this year's: markers B and C aren't in the same order "
           + "in both; the place of B is estimated from the on survey"
       )
+
+    expect run_on("0,-600,A\n5,,B\n5,,C", "0,-950,A\n5,,B\n6,,C", "0,-750,A") == refused(
+      "can't align the native survey with this year's: markers B and C are at one spot in the "
+        + "native survey and apart in this year's; the place of B is estimated from the on survey; "
+        + "the place of C is estimated from the on survey"
+    )
   })
 }
 

@@ -27,7 +27,11 @@ pub data Profile {
   doubts: Doubts,
 }
 
-pub data Misaligned { survey: Kind, reason: Unalignable }
+pub data Misaligned {
+  survey: Kind,
+  reason: Unalignable,
+  estimated: List<Text>,  // the reason's markers that the off survey lacks
+}
 
 // Whether the native survey and this year's both have the post.
 pub fn Post.is_shared(self) -> Bool { @found_in.has(:native) and @found_in.size > 1 }
@@ -58,8 +62,11 @@ fn Surveys.posts(self, markers: Markers) -> List<Post> {
     .sorted_by(post => post.at)
 }
 
-fn align(kind: Kind, moving: Markers, fixed: Markers) -> Alignment {
-  Alignment(moving, fixed) catch reason { fail Misaligned { survey: kind, reason } }
+fn Surveys.align(self, kind: Kind, moving: Markers, fixed: Markers) -> Alignment {
+  Alignment(moving, fixed) catch reason {
+    estimated = reason.markers().filter(name => not @off.markers.has(name))
+    fail Misaligned { survey: kind, reason, estimated }
+  }
 }
 
 // Returns the markers of both surveys, on the fixed one's chainage.
@@ -182,10 +189,10 @@ pub fn Profile.new(surveys: Surveys, max_step: Millimeters) -> Profile {
     )
   }
 
-  on_alignment = align(:on, surveys.on.markers, surveys.off.markers)
+  on_alignment = surveys.align(:on, surveys.on.markers, surveys.off.markers)
   current_markers = merge(surveys.on.markers, on_alignment, surveys.off.markers)
   spec current = current_markers
-  native_alignment = align(:native, surveys.native.markers, current_markers)
+  native_alignment = surveys.align(:native, surveys.native.markers, current_markers)
   posts = surveys.posts(merge(surveys.native.markers, native_alignment, current_markers))
   prove rules.lists_every_marker(posts, surveys)  // This is quick here, and slow at the end.
 

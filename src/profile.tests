@@ -41,6 +41,7 @@ test "surveys are refused if a lent marker lands on the wrong side of another" {
   expect Profile(Surveys { native, on, off }, 3) fails Misaligned {
     survey: :native,
     reason: :out_of_order("B", "C"),
+    estimated: ["C"],
   }
 }
 

@@ -38,7 +38,9 @@ pub fn describe_misaligned(failure: Misaligned) -> Text {
       + "and apart in {aligned_to(failure.survey)}"
   }
 
+  estimates = failure.estimated.map(name => "; the place of {name} is estimated from the on survey")
   "can't align the {failure.survey.name} survey with {aligned_to(failure.survey)}: {why}"
+    + estimates.join("")
 }
 
 fn describe_tally(tally: Tally) -> Text { "{tally.count} of {tally.total} readings" }
