@@ -384,3 +384,12 @@ test "says which file is wrong or missing" with scenarios {
     }
   })
 }
+
+test "an --out that can't be looked up is a picture that can't be written" with scenarios {
+  with_surveys(() => {
+    name = "{"x".repeat(296)}.svg"
+    result = run_command("{surveys} -o {name}")
+    expect result.exit_code == 3 and result.stdout == ""
+    expect result.stderr.starts_with("shift-profile: can't write the picture: \"{name}")
+  })
+}
