@@ -1,4 +1,6 @@
 // These tests run the real main on a simulated machine.
+import file_details
+import io
 import server/scenarios { CommandResult, check_all_or_nothing, read_file, run_command, write_file }
 import ./chart { Chart, are_close }
 
@@ -391,5 +393,32 @@ test "an --out that can't be looked up is a picture that can't be written" with 
     result = run_command("{surveys} -o {name}")
     expect result.exit_code == 3 and result.stdout == ""
     expect result.stderr.starts_with("shift-profile: can't write the picture: \"{name}")
+  })
+}
+
+// Returns each name that can be neither read nor written.
+fn each_bad_name() -> Text {
+  file_details.make_symlink("loop", "loop")
+  io.make_folders("folder")
+  each("loop", "loop/x", "x".repeat(300), "nowhere/x", "on.csv/x", "folder")
+}
+
+test "a bad --out exits with 3, whatever is wrong with it" with scenarios {
+  with_surveys(() => {
+    name = each_bad_name()
+    result = run_command("{surveys} -o {name}")
+    expect result.exit_code == 3 and result.stdout == ""
+    expect result.stderr.starts_with("shift-profile: can't write the picture: \"{name}")
+  })
+}
+
+test "an unreadable survey exits with 2, whatever is wrong with it or with --out" with scenarios {
+  with_surveys(() => {
+    write_file("old.svg", "last year's")
+    name = each_bad_name()
+    options = surveys.replace("{each("native", "on", "off")}.csv", name)
+    result = run_command("{options} -o {each("old.svg", "new.svg", "loop/out.svg")}")
+    expect result.exit_code == 2 and result.stderr.starts_with("shift-profile: \"{name}\": ")
+    expect read_file("old.svg") == "last year's" and read_file("new.svg") is none
   })
 }
