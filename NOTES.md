@@ -44,4 +44,4 @@ None.
 **Output**
 - Reports and ticks give chainage after alignment.
 - Every marker has a tick. A label is left out where it would collide with the one before, and cut to 18 characters. The picture is as tall as its longest name needs.
-- `--out` is saved whole or not at all, and may not be one of the surveys.
+- `--out` is saved whole or not at all, and may not be one of the surveys. One that can't even be looked up exits with 3, before the surveys are checked, unless one of them is unreadable.

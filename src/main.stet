@@ -40,8 +40,16 @@ table Cause   | exit_code: u8 {
 
 data Failure { cause: Cause, message: Text }
 
+fn cannot_write(error: io.Error) -> Failure {
+  Failure { cause: :unwritable, message: "can't write the picture: {error}" }
+}
+
+fn read_survey(file: cli.File) -> Text {
+  io.read_text(file.path()) catch e { fail Failure { cause: :unreadable, message: "{e}" } }
+}
+
 fn load(file: cli.File) -> Survey {
-  text = io.read_text(file.path()) catch e { fail Failure { cause: :unreadable, message: "{e}" } }
+  text = read_survey(file)
   survey.parse(text) catch e {
     fail Failure { cause: :bad_surveys, message: "{file.path()}: {e.message}" }
   }
@@ -49,9 +57,12 @@ fn load(file: cli.File) -> Survey {
 
 fn refuse_to_overwrite_surveys(options: Options) {
   out = options.out else return
-  for file in [options.native, options.on, options.off] {
+  files = [options.native, options.on, options.off]
+  for file in files {
     is_same = io.is_same_file(out.path(), file.path()) catch e {
-      fail Failure { cause: :unreadable, message: "{e}" }
+      // Either name may be at fault. It's --out only if the surveys can be read.
+      for input in files { _ = read_survey(input) }
+      fail cannot_write(e)
     }
 
     if is_same {
@@ -97,9 +108,7 @@ fn run(options: Options) {
 
   warn(report.warnings(profile))
   svg = picture.draw(profile, options.width)
-  io.save_or_print(options.out?.path(), add => add(svg)) catch e {
-    fail Failure { cause: :unwritable, message: "can't write the picture: {e}" }
-  }
+  io.save_or_print(options.out?.path(), add => add(svg)) catch e { fail cannot_write(e) }
 }
 
 fn main() -> u8 {

@@ -42,6 +42,18 @@ for link in soft.svg hard.svg; do
   expect_count 1 'is one of the surveys' refusal
 done
 
+# A link loop is blamed on the option that names it.
+ln -s loop loop
+status=0
+draw --out loop 2> refusal || status=$?
+[ "$status" = 3 ]
+expect_count 1 "can't write the picture" refusal
+
+status=0
+"$PROGRAM" --native native.csv --on on.csv --off loop --out saved.svg 2> refusal || status=$?
+[ "$status" = 2 ]
+cmp printed.svg saved.svg
+
 # Half a million readings in each survey, with a post every 300 m and two that aren't shared.
 sh "$make_surveys" 1000000
 draw --out long.svg 2> warnings
