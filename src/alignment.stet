@@ -175,7 +175,7 @@ spec fn is_outermost(from: Int, at: Int, moving: Markers, fixed: Markers) -> Boo
   }
 }
 
-spec fn are_neighbors(first: Int, second: Int, moving: Markers, fixed: Markers) -> Bool {
+pub spec fn are_neighbors(first: Int, second: Int, moving: Markers, fixed: Markers) -> Bool {
   every marker, other in moving {
     if fixed.has(marker) { other <= first or second <= other }
   }

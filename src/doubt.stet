@@ -1,9 +1,13 @@
 // Finds surveys that can't be right. A doubt is only reported, and changes nothing else.
-import ./alignment { Alignment, Tie }
-import ./profile { Kind }
-import ./survey { Survey }
+part proofs/doubt
+
+import ./alignment { Alignment, Tie, are_shared_markers }
+import ./profile { Kind, Surveys }
+import ./rules
+import ./survey { Markers, Reading, Survey }
 import ./trace { Trace }
 import ./units { Millimeters }
+import ./walk { Walk, walked }
 
 // Alignment may change the distance between two markers by this much, or by a tenth if that's more.
 const allowed_change: Millimeters = 10_000
@@ -41,21 +45,31 @@ pub fn missing_signs(kind: Kind, survey: Survey) -> List<MissingSigns> {
   if positive.is_majority() { [MissingSigns { survey: kind, positive }] } else { [] }
 }
 
-// The on potential is rounded down, so it's under a whole number exactly when the exact one is.
-pub fn swap(on: Trace, off: Trace) -> Tally? {
+// Returns none where the on trace has no potential. Elsewhere that's rounded down, so it's under a
+// whole number of millivolts exactly when the unrounded one is.
+fn is_as_negative(off: Reading, on: Trace) -> Bool? {
+  off.potential <= (try on.point_at(off.at)).potential
+}
+
+pub fn swap(on: Trace, off: Survey) -> Tally? {
+  claim every reading in off.readings { is_as_negative(reading, on) returns _ }
+
+  compared = off.readings.map(reading => is_as_negative(reading, on))
   as_negative = Tally {
-    count: off.points.count(point => {
-      on.point_at(point.at) is some(found) and point.potential <= found.potential
-    }),
-    total: off.points.count(point => on.point_at(point.at) is not none),
+    count: compared.count(answer => answer == true),
+    total: compared.count(answer => answer is not none),
   }
 
   if as_negative.is_majority() { as_negative } else { none }
 }
 
 pub fn distorted_spans(kind: Kind, alignment: Alignment) -> List<Span> {
+  claim are_spans_of_ties(result, kind, alignment.ties, alignment.ties.size)
+
   var spans = List<Span>()
   for i in 1..alignment.ties.size {
+    invariant are_spans_of_ties(spans, kind, alignment.ties, i)
+
     span = Span { survey: kind, start: alignment.ties[i - 1], end: alignment.ties[i] }
     if span.is_distorted() { spans.push(span) }
   }

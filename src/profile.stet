@@ -189,6 +189,14 @@ pub fn Profile.new(surveys: Surveys, max_step: Millimeters) -> Profile {
     )
   }
 
+  // Each kind of doubt is found exactly when its rule is met.
+  claim if succeeds { rules.are_missing_signs(result.doubts.signs, surveys) }
+  claim if succeeds {
+    rules.is_swap(result.doubts.swap, walked(surveys.on, result.on, max_step), surveys.off)
+  }
+
+  claim if succeeds { rules.are_all_distorted_spans(result.doubts.spans, surveys) }
+
   on_alignment = surveys.align(:on, surveys.on.markers, surveys.off.markers)
   current_markers = merge(surveys.on.markers, on_alignment, surveys.off.markers)
   spec current = current_markers
@@ -226,10 +234,13 @@ pub fn Profile.new(surveys: Surveys, max_step: Millimeters) -> Profile {
     signs: doubt.missing_signs(:native, surveys.native)
       + doubt.missing_signs(:on, surveys.on)
       + doubt.missing_signs(:off, surveys.off),
-    swap: doubt.swap(on, off),
+    swap: doubt.swap(on, surveys.off),
     spans: doubt.distorted_spans(:native, native_alignment)
       + doubt.distorted_spans(:on, on_alignment),
   }
 
+  proof doubt.finds_missing_signs(surveys)
+  proof doubt.finds_swap(surveys.on, on, surveys.off, max_step)
+  proof doubt.finds_all_distorted_spans(surveys, current, native_alignment, on_alignment)
   Profile { native, on, off, posts, extent, shortfalls, unknown, doubts }
 }

@@ -1,6 +1,7 @@
 // What `Profile.new` claims of the profile. These speak only of the surveys as they were walked
 // and of what's drawn, and call none of the code that they judge.
-import ./alignment { cannot_align, is_placed }
+import ./alignment { Tie, are_neighbors, cannot_align, is_placed }
+import ./doubt { MissingSigns, Span, Tally }
 import ./profile { Kind, Post, Profile, Surveys }
 import ./shortfall { Shortfall, Stretch }
 import ./survey { Markers, Reading, Survey }
@@ -269,4 +270,94 @@ pub spec fn spares_known_readings(stretch: Stretch, native: Walk, off: Walk) -> 
       (reading.at == stretch.from) != (reading.at == stretch.to)
     }
   }
+}
+
+// Just the surveys with more than half of their readings above 0 mV are listed, in this order.
+pub spec fn are_missing_signs(signs: [MissingSigns], surveys: Surveys) -> Bool {
+  opaque
+  signs.map(found => found.survey)
+      == (if is_mostly_positive(surveys.native) { [Kind.native] } else { [] })
+        + (if is_mostly_positive(surveys.on) { [Kind.on] } else { [] })
+        + (if is_mostly_positive(surveys.off) { [Kind.off] } else { [] })
+    and every found in signs {
+      readings = match found.survey {
+        :native => surveys.native.readings
+        :on => surveys.on.readings
+        :off => surveys.off.readings
+      }
+
+      found.positive.count == readings.count(reading => reading.potential > 0)
+        and found.positive.total == readings.size
+    }
+}
+
+spec fn is_mostly_positive(survey: Survey) -> Bool {
+  2 * survey.readings.count(reading => reading.potential > 0) > survey.readings.size
+}
+
+// Of the off readings where the on survey has a potential, more than half are at least as negative.
+pub spec fn is_swap(swap: Tally?, on: Walk, off: Survey) -> Bool {
+  opaque
+  total = off.readings.count(reading => on.covers(reading.at))
+  count = off.readings.count(reading => {
+    on.covers(reading.at) and not on.is_under(reading.at, reading.potential)
+  })
+
+  match swap {
+    some(tally) => 2 * count > total and tally.count == count and tally.total == total
+    none => 2 * count <= total
+  }
+}
+
+// The native survey's spans come first, and are measured against the markers of on and off.
+pub spec fn are_all_distorted_spans(spans: [Span], surveys: Surveys) -> Bool {
+  opaque
+  any current: Markers {
+    are_merged(current, surveys.on.markers, surveys.off.markers) and any split in 0..=spans.size {
+      are_distorted_spans(spans[..split], :native, surveys.native.markers, current)
+        and are_distorted_spans(spans[split..], :on, surveys.on.markers, surveys.off.markers)
+    }
+  }
+}
+
+// Each distorted span of this survey is listed once, in order of chainage, and no other.
+pub spec fn are_distorted_spans(
+  spans: [Span],
+  kind: Kind,
+  moving: Markers,
+  fixed: Markers,
+) -> Bool {
+  opaque
+  (every span in spans {
+    span.survey == kind
+      and is_shared_marker(span.start, moving, fixed)
+      and is_shared_marker(span.end, moving, fixed)
+      and span.start.from < span.end.from
+      and are_neighbors(span.start.from, span.end.from, moving, fixed)
+      and changes_too_much(span.end.from - span.start.from, span.end.to - span.start.to)
+  })
+    and (every a, a_from in moving {
+      every b, b_from in moving {
+        if fixed.get(a) is some(a_to)
+            and fixed.get(b) is some(b_to)
+            and a_from < b_from
+            and are_neighbors(a_from, b_from, moving, fixed)
+            and changes_too_much(b_from - a_from, b_to - a_to) {
+          any span in spans { span.start.from == a_from and span.end.from == b_from }
+        }
+      }
+    })
+    and every j in 0..spans.size {
+      every i in 0..j { spans[i].end.from <= spans[j].start.from }
+    }
+}
+
+spec fn is_shared_marker(tie: Tie, moving: Markers, fixed: Markers) -> Bool {
+  moving.get(tie.marker) == tie.from and fixed.get(tie.marker) == tie.to
+}
+
+// By more than 10 m, and also by more than a tenth of the aligned distance.
+pub spec fn changes_too_much(walked: Int, aligned: Int) -> Bool {
+  change = max(walked, aligned) - min(walked, aligned)
+  change > 10 * 1000 and 10 * change > aligned
 }

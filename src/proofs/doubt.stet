@@ -1,0 +1,102 @@
+// Shows that each kind of doubt follows its rule, on the surveys as they were walked.
+part of doubt
+
+pub proof fn finds_missing_signs(surveys: Surveys) {
+  claim if missing_signs(:native, surveys.native) returns native
+      and missing_signs(:on, surveys.on) returns on
+      and missing_signs(:off, surveys.off) returns off {
+    rules.are_missing_signs(native + on + off, surveys)
+  }
+}
+
+pub proof fn finds_swap(on: Survey, trace: Trace, off: Survey, max_step: Int) {
+  spec on_walk = walked(on, trace, max_step)
+
+  require on_walk.is_traced()
+  require every reading in off.readings { is_as_negative(reading, trace) returns _ }
+
+  claim if swap(trace, off) returns found { rules.is_swap(found, on_walk, off) }
+
+  prove every reading in off.readings {
+    is_as_negative(reading, trace) == due_answer(reading, on_walk)
+  } by {
+    walk.covers_as_walked(on, trace, max_step, reading.at)
+    walk.rounding_changes_no_side(on, trace, max_step, reading.at, reading.potential)
+  }
+
+  prove off.readings.map(reading => is_as_negative(reading, trace))
+    == off.readings.map(reading => due_answer(reading, on_walk))
+  counts_due_answers(off.readings, on_walk)
+}
+
+proof fn counts_due_answers(off: [Reading], on: Walk) {
+  spec answers = off.map(reading => due_answer(reading, on))
+
+  claim answers.count(answer => answer is not none) == off.count(reading => on.covers(reading.at))
+  claim answers.count(answer => answer == true) == off.count(
+    reading => on.covers(reading.at) and not on.is_under(reading.at, reading.potential)
+  )
+}
+
+spec fn due_answer(off: Reading, on: Walk) -> Bool? {
+  if on.covers(off.at) { not on.is_under(off.at, off.potential) } else { none }
+}
+
+// The spans are the distorted ones among the first `done` ties.
+spec fn are_spans_of_ties(spans: [Span], kind: Kind, ties: [Tie], done: Int) -> Bool {
+  done <= ties.size
+    and (every span in spans {
+      span.survey == kind and any i in 1..done {
+        span.start == ties[i - 1] and span.end == ties[i] and is_distorted_before(ties, i)
+      }
+    })
+    and (every i in 1..done {
+      if is_distorted_before(ties, i) {
+        any span in spans { span.start == ties[i - 1] and span.end == ties[i] }
+      }
+    })
+    and every j in 0..spans.size {
+      every i in 0..j { spans[i].end.from <= spans[j].start.from }
+    }
+}
+
+spec fn is_distorted_before(ties: [Tie], i: Int) -> Bool {
+  0 < i < ties.size
+    and rules.changes_too_much(ties[i].from - ties[i - 1].from, ties[i].to - ties[i - 1].to)
+}
+
+proof fn finds_distorted_spans(kind: Kind, by: Alignment, moving: Markers, fixed: Markers) {
+  require are_shared_markers(by.ties, moving, fixed)
+  claim if distorted_spans(kind, by) returns spans {
+    rules.are_distorted_spans(spans, kind, moving, fixed)
+  }
+}
+
+pub proof fn finds_all_distorted_spans(
+  surveys: Surveys,
+  current: Markers,
+  native_alignment: Alignment,
+  on_alignment: Alignment,
+) {
+  require rules.are_merged(current, surveys.on.markers, surveys.off.markers)
+  require are_shared_markers(native_alignment.ties, surveys.native.markers, current)
+  require are_shared_markers(on_alignment.ties, surveys.on.markers, surveys.off.markers)
+  claim if distorted_spans(:native, native_alignment) returns native
+      and distorted_spans(:on, on_alignment) returns on {
+    rules.are_all_distorted_spans(native + on, surveys)
+  }
+
+  finds_distorted_spans(:native, native_alignment, surveys.native.markers, current)
+  finds_distorted_spans(:on, on_alignment, surveys.on.markers, surveys.off.markers)
+  if distorted_spans(:native, native_alignment) returns native
+      and distorted_spans(:on, on_alignment) returns on {
+    spans = native + on
+    prove rules.are_distorted_spans(spans[..native.size], :native, surveys.native.markers, current)
+    prove rules.are_distorted_spans(
+      spans[native.size..],
+      :on,
+      surveys.on.markers,
+      surveys.off.markers,
+    )
+  }
+}
