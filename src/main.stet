@@ -100,6 +100,14 @@ fn run(options: Options) {
       and report.reports_lone_markers(lines, surveys)
   }
 
+  // The warnings are those of that same profile, so they agree with the picture's caution.
+  claim before warn(lines) {
+    last Profile.new returned made
+      and last report.warnings(reported) returned due
+      and identical(made, reported)
+      and lines == due
+  }
+
   refuse_to_overwrite_surveys(options)
   surveys = Surveys { native: load(options.native), on: load(options.on), off: load(options.off) }
   profile = Profile(surveys, options.gap.units) catch e {

@@ -62,6 +62,13 @@ fn describe_span(span: Span) -> Text {
 }
 
 fn describe_doubts(doubts: Doubts) -> List<Text> {
+  claim result.size == doubts.signs.size + Int(doubts.swap is not none) + doubts.spans.size
+  claim every i, signs in doubts.signs { result[i] == describe_signs(signs) }
+  claim if doubts.swap is some(swap) { result[doubts.signs.size] == describe_swap(swap) }
+  claim every i, span in doubts.spans {
+    result[result.size - doubts.spans.size + i] == describe_span(span)
+  }
+
   var lines = doubts.signs.map(describe_signs)
   if doubts.swap is some(swap) { lines.push(describe_swap(swap)) }
   lines + doubts.spans.map(describe_span)
@@ -78,6 +85,7 @@ pub fn warnings(profile: Profile) -> List<Text> {
     == profile.posts.count(post => not post.is_shared())
       + profile.unknown.size
       + describe_doubts(profile.doubts).size
+  claim result.last_items(describe_doubts(profile.doubts).size) == describe_doubts(profile.doubts)
 
   profile.posts.filter(post => not post.is_shared()).map(describe_post)
     + profile.unknown.map(stretch => {
@@ -122,6 +130,13 @@ pub fn summary(profile: Profile) -> Text {
 
 // The picture gets passed on without the warnings, so this line of it names their kinds.
 pub fn caution(doubts: Doubts) -> Text? {
+  claim (result is none) == describe_doubts(doubts).is_empty()
+  claim if result is some(line) {
+    line.contains("minus signs") == (doubts.signs.size > 0)
+      and line.contains("on against off") == (doubts.swap is not none)
+      and line.contains("marker distances") == (doubts.spans.size > 0)
+  }
+
   var kinds = List<Text>()
   if not doubts.signs.is_empty() { kinds.push("minus signs") }
   if doubts.swap is not none { kinds.push("on against off") }
