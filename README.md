@@ -21,11 +21,22 @@ Each survey is a CSV file like this, in UTF-8. A row has a reading, a marker or 
 
 Markers that the native survey and this year's don't share are reported on standard error, and so is pipe whose shift is unknown. The exit code is 0 if the picture was made, 1 if a survey is invalid or can't be aligned, 2 for a wrong option or an unreadable file, and 3 if the picture couldn't be written.
 
+## Surveys that can't be right
+An ordinary slip can clear bad pipe, so the command warns of three kinds. The picture is still made, with exit code 0, and a red line under its summary names the kinds that were found, as in "Check the surveys: minus signs, marker distances."
+
+| Kind | There's a warning if |
+|-|-|
+| minus signs | more than half of a survey's readings are above 0 mV |
+| on against off | off is at least as negative as on at more than half of the off readings where the aligned on trace has a potential |
+| marker distances | alignment changes the distance between two neighboring shared markers by more than 10 m, and also by more than a tenth of the aligned distance |
+
+Exactly half, exactly 10 m and exactly a tenth give no warning. **A smaller slip goes unnoticed,** such as minus signs that are missing from a third of a survey, or a marker that's 25 m out where the posts are 300 m apart. So does a wrong chainage for the only marker that two surveys share, since there's no distance to compare.
+
 ## Reading the picture
 More negative potentials are higher up, and the off trace has to reach the dashed line. A shaded stretch goes from faint amber, for a worst shift just under 100 mV, to red, for none at all. Hatching means that the shift is unknown. Each stretch also has a tab above the plot, gray if it's unknown, which shows even where the stretch is thinner than a pixel. In a browser, point at a stretch or a marker tick for its exact chainage.
 
 ## What's proved
-The proofs start from the three surveys as they were read, and stop at the profile that's handed to the drawing code. They hold for every run that gets that far, and take the files at their word: nothing checks that a sign or a marker's chainage is plausible. Most are claims on `Profile.new` in src/profile.stet, whose terms are in src/rules.stet.
+The proofs start from the three surveys as they were read, and stop at the profile that's handed to the drawing code. They hold for every run that gets that far, and take the files at their word, even where there's a warning. Most are claims on `Profile.new` in src/profile.stet, whose terms are in src/rules.stet.
 
 **Alignment**
 - A marker that two aligned surveys share has its tick exactly at the current survey's chainage, and so does any reading taken at that post. That goes for native against this year's, and for on against off. The off survey never moves.
@@ -34,6 +45,7 @@ The proofs start from the three surveys as they were read, and stop at the profi
 - Each trace has all of its survey's readings with their potentials unchanged, and is broken exactly where two were more than `--gap` apart as walked.
 - Every marker is listed once, with the surveys that have it.
 - Alignment is refused only if two surveys share no marker, or two shared markers contradict each other. A marker that the on survey has and the off one lacks is judged by its estimated place.
+- The reason that aligning two sets of markers gives for a refusal is true of them: none is shared, or the two that it names are in a different order, or are at one spot in one and apart in the other.
 
 **Shading**
 - An off reading is inside a shaded stretch exactly when its shift from the aligned native trace is under 100 mV, judged with no rounding of the native potential. The shift isn't judged between off readings.
@@ -46,15 +58,21 @@ The proofs start from the three surveys as they were read, and stop at the profi
 - If any reading or marker is more than `--gap` beyond an end of the off readings, all the pipe beyond that end is hatched. A shorter overhang isn't.
 - The pipe between two neighboring off readings is hatched only if one of them has no native potential, or a gap is between them. Hatching begins and ends at off readings or at the ends of the line.
 
+**Surveys that can't be right**
+- Each of the three kinds is found exactly when its rule above is met, with the right counts, markers and chainages. The on potential is judged with no rounding, and never in a gap or beyond the ends.
+- Each finding has one warning. These come last, in the order of the table, with native before on before off, and markers in order of chainage.
+- The words for the picture's red line name just the kinds that were found, and there are none if nothing was. Drawing them is only tested.
+- The rules for alignment, refusal, shading and hatching hold whether or not anything is found.
+
 **The command**
-- Each survey is the one loaded for its own option, the gap is `--gap`, and the profile that's drawn is the one that these rules are about.
+- Each survey is the one loaded for its own option, the gap is `--gap`, and the profile that's drawn and warned of is the one that these rules are about.
 - For each marker that's in only one survey, there's a warning that names it and that survey. As many lines are logged as there are warnings, before any picture is printed or saved. That each line carries its warning is only tested.
 
 ## What's only tested
 - **Reading the CSV files and the options.** Generated rows are written out and read back.
-- **All of the drawing,** which rounds to a hundredth of a pixel. Tests read whole SVG files back by their labeled scales and their legend, and check every trace, band and tick, on generated surveys and on the command's own output. They work out that marker labels fit on the page, but no test renders one, so nothing checks that text is legible or doesn't overlap.
-- **The rest of the reports:** the chainage that they give, the warnings about unknown pipe and about markers that only the on and off surveys share, the summary, the error messages and the exit codes.
-- **Saving.** `--out` is tried with kills, power cuts and disk faults in a simulation, and with links to a survey on a real disk.
+- **All of the drawing,** which rounds to a hundredth of a pixel. Tests read whole SVG files back by their labeled scales and their legend, and check every trace, band and tick, on generated surveys and on the command's own output. They work out that marker labels and the red line fit on the page, and that the red line covers nothing. No test renders a picture, so nothing checks that text is legible or that other text doesn't overlap.
+- **The rest of the reports:** the chainage that they give, the warnings about unknown pipe and about markers that only the on and off surveys share, the wording of the three kinds of warning, the summary, the error messages and the exit codes. On generated markers, a refusal's whole message is compared with the true reasons, including which places are estimates.
+- **Saving.** `--out` is tried with kills, power cuts and disk faults in a simulation, and with links to a survey on a real disk. Names that can't be looked up are tried as `--out` and as each survey.
 
 The shading is also compared with a plain model on generated surveys.
 
