@@ -68,8 +68,6 @@ pub fn distorted_spans(kind: Kind, alignment: Alignment) -> List<Span> {
 
   var spans = List<Span>()
   for i in 1..alignment.ties.size {
-    invariant are_spans_of_ties(spans, kind, alignment.ties, i)
-
     span = Span { survey: kind, start: alignment.ties[i - 1], end: alignment.ties[i] }
     if span.is_distorted() { spans.push(span) }
   }

@@ -29,6 +29,7 @@ pub proof fn finds_swap(on: Survey, trace: Trace, off: Survey, max_step: Int) {
   counts_due_answers(off.readings, on_walk)
 }
 
+// Counting the answers is the same as counting the readings that give them.
 proof fn counts_due_answers(off: [Reading], on: Walk) {
   spec answers = off.map(reading => due_answer(reading, on))
 
@@ -88,6 +89,8 @@ pub proof fn finds_all_distorted_spans(
 
   finds_distorted_spans(:native, native_alignment, surveys.native.markers, current)
   finds_distorted_spans(:on, on_alignment, surveys.on.markers, surveys.off.markers)
+
+  // The list splits where the native survey's spans end.
   if distorted_spans(:native, native_alignment) returns native
       and distorted_spans(:on, on_alignment) returns on {
     spans = native + on
