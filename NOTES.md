@@ -12,6 +12,8 @@ None.
 6. Pipe whose shift is unknown is never passed off as protected, apart from at most `--gap` beyond each end of the off readings.
 7. Each of the three warnings about surveys that can't be right (signs, on against off, marker distances) is given exactly when its rule is met, and the picture then says so too.
 8. No warning changes the alignment, the shading, the hatching or the exit code.
+9. The list has exactly the picture's shaded and hatched stretches, each once, and the totals are their sums.
+10. A short row's offset from its marker lands exactly on an off reading in that stretch, and none there has a lower `shift_mv`.
 
 ## Other rules
 **Alignment**
@@ -40,6 +42,18 @@ None.
 - On against off: there's a line if off is at least as negative as on at more than half of the off readings where the aligned on trace has a potential. That's found as the native one is, and compared with no rounding.
 - Marker distances: there's a line for each two neighboring shared markers whose distance changes in alignment by more than 10 m, and by more than a tenth of the aligned distance. The native survey's lines come before the on survey's, each in order of chainage. Of markers at one spot, any may be named.
 - A line under the picture's summary names just the kinds that were found. It fits at every width and covers nothing.
+
+**Ranks**
+- The lowest least shift is ranked 1. Ties go to the longer stretch, then to the lower chainage. The picture's summary calls that stretch the worst.
+- The picture has a row for ranks between the short stretches' tabs and the plot, even if nothing is short. A rank is centered under its tab, but never reaches left of the plot.
+- Going from rank 1 onward, a rank is left out if it would touch one already written. Each digit counts as 7 pixels wide, and two numbers touch if they're under 3 pixels apart, since they'd be read as one.
+
+**The list**
+- `--list` prints a row for each shaded or hatched stretch, in order of its start and then of its end, and then the two totals and the whole line. The picture's "Check the surveys" line, if it has one, comes just under the header.
+- A stretch's worst reading is its first off reading with the least rounded shift. The on potential there is found as the native one is, and is blank if there's none.
+- A row's marker is the off survey's nearest to the worst reading, or to the start of an unknown stretch. Ties go to the lower chainage, then to the first name by code points.
+- A cell is quoted only if it has a comma, a double quote, a line feed or a carriage return. A name is never changed, even if a spreadsheet would take it for a formula.
+- With `--out`, the picture is saved first, and the list is printed only if that worked. A list that can't be printed exits with 3, even if its reader only stopped early, as `head` does. The saved picture stays.
 
 **Output**
 - Reports and ticks give chainage after alignment.
