@@ -70,6 +70,13 @@ test "short and unknown stretches are drawn and summed up" {
   )
 }
 
+test "of two stretches with one least shift, the summary calls the longer the worst" {
+  native = walk("0,-600,A\n3,-600,")
+  off = walk("0,-650,A\n1,-700,\n2,-650,\n3,-699,")
+  expect draw(Profile(Surveys { native, on: off, off }, 10_000), 1100)
+    .contains("The worst, from 2 to 3 m, falls to 50 mV.")
+}
+
 test "a gap of 50 m can be found on a line of 100 km" {
   native = walk("0,-600,A\n25,-600,\n50,-600,\n100000,,B")
   off = walk("0,-800,A\n50,-800,")
@@ -224,6 +231,16 @@ fn expect_layers(chart: Chart) {
   expect layers.is_sorted() and layers.count(layer => layer == 3) == 4
 }
 
+// One more than the number of stretches that come before it.
+fn rank_of(found: Shortfall, profile: Profile) -> Int {
+  1 + profile.shortfalls.count(other => {
+    longer_by = (other.stretch.to - other.stretch.from) - (found.stretch.to - found.stretch.from)
+    if other.least_shift != found.least_shift { return other.least_shift < found.least_shift }
+    if longer_by != 0 { return longer_by > 0 }
+    other.stretch.from < found.stretch.from
+  })
+}
+
 fn expect_summary(chart: Chart, profile: Profile) {
   summary = chart.svg.all("text")[1].text
   expect summary.contains("unknown in {profile.unknown.size} stretch") == (profile.unknown.size > 0)
@@ -233,12 +250,11 @@ fn expect_summary(chart: Chart, profile: Profile) {
   }
 
   expect summary.starts_with("{profile.shortfalls.size} stretch")
-  expect profile.shortfalls.any(found => {
-    found.least_shift == least
-      and summary.contains(
-        "The worst, {report.describe_stretch(found.stretch)}, falls to {least} mV."
-      )
-  })
+  worst = profile.shortfalls.first_where(found => rank_of(found, profile) == 1)
+    else panic("no stretch is ranked 1")
+  expect summary.contains(
+    "The worst, {report.describe_stretch(worst.stretch)}, falls to {least} mV."
+  )
 }
 
 // No line of the heading covers another or the legend, and a caution stands out from the summary.

@@ -2,7 +2,7 @@
 import ./doubt { Doubts, MissingSigns, Span, Tally }
 import ./profile { Kind, Misaligned, Post, Profile, Surveys }
 import ./rules
-import ./shortfall { Stretch, required_shift }
+import ./shortfall { Stretch, by_rank, required_shift }
 import ./units { Millimeters, in_meters }
 
 pub fn describe_stretch(stretch: Stretch) -> Text {
@@ -111,7 +111,7 @@ pub proof fn lone_markers_are_reported(surveys: Surveys, max_step: Millimeters) 
 
 pub fn summary(profile: Profile) -> Text {
   var sentences = List<Text>()
-  if profile.shortfalls.min_by(found => found.least_shift) is some(worst) {
+  if by_rank(profile.shortfalls).first() is some(worst) {
     count = profile.shortfalls.size.with_noun("stretch is", "stretches are")
     sentences.push("{count} short of a {required_shift} mV shift.")
     sentences.push("The worst, {describe_stretch(worst.stretch)}, falls to {worst.least_shift} mV.")

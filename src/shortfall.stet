@@ -15,6 +15,8 @@ data Run { first: Size, last: Size }
 pub data Stretch { from: Millimeters, to: Millimeters }
 pub data Shortfall { stretch: Stretch, least_shift: Millivolts }
 
+pub fn Stretch.length(self) -> Millimeters { @to - @from }
+
 pub fn pair_up(off: Trace, native: Trace) -> List<Pair> {
   claim result.size == off.points.size
   claim every i, point in off.points {
@@ -186,6 +188,11 @@ pub spec fn is_rising(pairs: [Pair]) -> Bool {
   every j in 0..pairs.size {
     every i in 0..j { pairs[i].off.at < pairs[j].off.at }
   }
+}
+
+// Returns the stretches from the one that's ranked 1 to the last.
+pub fn by_rank(shaded: [Shortfall]) -> List<Shortfall> {
+  shaded.sorted_by(found => (found.least_shift, -found.stretch.length(), found.stretch.from))
 }
 
 // Returns where on the line the shift can't be told: around off readings with no native potential,

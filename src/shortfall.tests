@@ -31,6 +31,12 @@ test "a gap in either survey ends a stretch" {
   expect shaded([pair(0, 10), pair(1, 20, native_section: 1)]) == [(0, 0, 10), (1, 1, 20)]
 }
 
+test "the lowest shift ranks first, then the longer stretch, then the lower chainage" {
+  shifts = [50, 100, 50, 100, 60, 50, 100, -10, 100, 99, 99, 99]
+  pairs = List.filled_by(shifts.size, at => pair(at, shifts[at]))
+  expect by_rank(shortfalls(pairs)).map(found => found.stretch.from) == [7, 4, 0, 2, 9]
+}
+
 test "readings with no native potential are set apart" {
   pairs = [pair(0, 10), pair(1, none), pair(2, none), pair(3, 20)]
   expect shaded(pairs) == [(0, 0, 10), (3, 3, 20)]
