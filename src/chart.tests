@@ -181,6 +181,21 @@ pub fn Chart.legend_top(self) -> F64 {
   number(first_key.get("transform").trim_suffix(")").cut(' ').1 else "") - 8
 }
 
+pub data Rank { number: Int, area: Area }
+
+// Returns the numbers by the tabs, each with its room in a wide font such as DejaVu Sans.
+pub fn Chart.ranks(self) -> List<Rank> {
+  only(@svg.with_value("id", "ranks")).children.map(text => {
+    if text.get("text-anchor") != "middle" { panic("{text.text} isn't centered") }
+
+    (x, half) = (text.number("x"), F64(text.text.size) * 0.636 * text.number("font-size") / 2)
+    Rank {
+      number: text.text.to_int() else panic("{text.text} isn't a rank"),
+      area: Area { ..text_area(text), left: x - half, right: x + half },
+    }
+  })
+}
+
 pub fn Chart.marker_labels(self) -> List<Element> {
   @svg.with_value("class", "marker").flat_map(group => group.all("text"))
 }

@@ -5,7 +5,7 @@ import ./axis { Axis }
 import ./palette { css }
 import ./profile { Post, Profile }
 import ./report
-import ./shortfall { Shortfall, Stretch, required_shift }
+import ./shortfall { Shortfall, Stretch, by_rank, required_shift }
 import ./trace { Point, Trace }
 import ./units { Millivolts, in_meters }
 
@@ -14,11 +14,15 @@ pub type Width = Int where 1100 <= it <= 1_000_000
 
 const left = 84
 const right_margin = 44
-const top = 112
-const unknown_tabs = top - 15  // Each kind of tab has a row, so that neither hides the other.
-const shortfall_tabs = top - 7
-const bottom = 500
-const marker_rail = 552
+const top = 126
+const unknown_tabs = top - 29  // The ranks and each kind of tab have a row, so none hides another.
+const shortfall_tabs = top - 21
+const rank_baseline = top - 5
+const rank_font_size = 11
+const digit_width = 7   // The font is the viewer's, so this is enough for a wide one.
+const rank_spacing = 3  // Two numbers that were any closer would be read as one.
+const bottom = 514
+const marker_rail = 566
 const label_top = marker_rail + 12
 const label_font_size = 11
 const label_angle = -70  // This is steep enough for the longest label to fit in the left margin.
@@ -171,6 +175,26 @@ fn Plot.unknown(self, stretch: Stretch) -> Html {
     """
 }
 
+// Writes each stretch's rank under its tab, unless that would touch a rank that's already written.
+fn Plot.ranks(self, shaded: [Shortfall]) -> Html {
+  var numbers = List<Html>(), is_taken = List.filled(@x.end + right_margin, false)
+  for i, found in by_rank(shaded) {
+    rank = "{i + 1}"
+    width = digit_width * rank.size
+    middle = (@x.pixel(found.stretch.from) + @x.pixel(found.stretch.to)) / 2
+    centered = (middle - F64(width) / 2).round().to_int() else panic("a tab is on the page")
+    start = max(centered, left)  // The scale's labels are further left.
+    if is_taken[start - rank_spacing..start + width + rank_spacing].has(true) { continue }
+
+    for x in start..start + width { is_taken[x] = true }
+    numbers.push(
+      "<text x='{px(F64(start) + F64(width) / 2)}' y='{rank_baseline}' text-anchor='middle' font-size='{rank_font_size}'>{rank}</text>\n"
+    )
+  }
+
+  "<g id='ranks'>\n{numbers}</g>\n"
+}
+
 // Says which posts get a label. Where labels would collide, the tick's tooltip still has the name.
 fn Plot.labeled(self, posts: [Post]) -> List<Bool> {
   var labeled = List<Bool>(), free_from = 0.0
@@ -278,7 +302,7 @@ pub fn draw(profile: Profile, width: Width) -> Text {
     {heading(profile)}
     {legend()}
     {plot.grid()}
-    {bands}{traces}{plot.markers(profile.posts)}</svg>
+    {bands}{plot.ranks(profile.shortfalls)}{traces}{plot.markers(profile.posts)}</svg>
 
     """
   svg.xml()

@@ -2,7 +2,7 @@ import ./chart { Band, Chart, Tab, are_close, label_corners, text_area }
 import ./doubt { Doubts }
 import ./profile { Surveys }
 import ./survey
-import ./svg_reader { only }
+import ./svg_reader { only, read_svg }
 
 // A millimeter and a millivolt are each a pixel.
 const unit_plot = Plot {
@@ -52,7 +52,7 @@ test "a band covers just its stretch, from the top of the plot to the bottom" {
   found = Shortfall { stretch: Stretch { from: 20, to: 45 }, least_shift: 0 }
   expect unit_plot.shortfall(found)
     .text()
-    .contains("d='M20,112H45V500H20Z' fill='#d01c1f' stroke='#d01c1f' opacity='0.4'")
+    .contains("d='M20,126H45V514H20Z' fill='#d01c1f' stroke='#d01c1f' opacity='0.4'")
 }
 
 test "short and unknown stretches are drawn and summed up" {
@@ -75,6 +75,41 @@ test "of two stretches with one least shift, the summary calls the longer the wo
   off = walk("0,-650,A\n1,-700,\n2,-650,\n3,-699,")
   expect draw(Profile(Surveys { native, on: off, off }, 10_000), 1100)
     .contains("The worst, from 2 to 3 m, falls to 50 mV.")
+}
+
+// Returns the ranks that are written for hairlines at these pixels, given from the worst onward.
+fn ranks_written(pixels: [Int]) -> List<(Text, F64)> {
+  shaded = List.filled_by(pixels.size, i => Shortfall {
+    stretch: Stretch { from: pixels[i], to: pixels[i] },
+    least_shift: i - pixels.size,
+  })
+
+  layer = only(read_svg("<svg>{unit_plot.ranks(shaded).text()}</svg>").children)
+  layer.children.map(text => (text.text, text.number("x")))
+}
+
+test "a rank is left out only if it would touch one that was written" {
+  expect ranks_written([500, 510, 490]) == [("1", 500.5), ("2", 510.5), ("3", 490.5)]
+  expect ranks_written([500, 509, 491]) == [("1", 500.5)]
+
+  // The 2 is left out, so it isn't in the way of the 3.
+  expect ranks_written([500, 506, 512]) == [("1", 500.5), ("3", 512.5)]
+}
+
+test "a long rank at the start of the line keeps clear of the scale's labels" {
+  expect ranks_written(List.filled(999, 500) + [94]) == [("1", 500.5), ("1000", 98.0)]
+}
+
+test "crowded stretches have as many ranks as fit" {
+  visits = List.filled_by(300, i => Visit {
+    stride: 1 + i % 3,
+    level: i8(if i % 2 == 0 { 1 + i * 37 % 41 } else { -50 }),
+    has_marker: false,
+  })
+
+  native = walk_from(0, 1000, -600, visits.map(visit => Visit { ..visit, level: 0 }))
+  current = walk_from(0, 1000, -700, visits)
+  expect_true_picture(Surveys { native, on: current, off: current }, 10_000, each(1100, 3000))
 }
 
 test "a gap of 50 m can be found on a line of 100 km" {
@@ -108,7 +143,7 @@ test "every marker has a tick, and its name can't break the file" {
 
 test "a tick is at its marker's chainage" {
   post = Post { name: "A", at: 321, found_in: [:native, :off] }
-  expect unit_plot.marker(post, true).text().contains("translate(321 552)")
+  expect unit_plot.marker(post, true).text().contains("translate(321 566)")
 }
 
 test "labels that would collide are left out" {
@@ -241,6 +276,40 @@ fn rank_of(found: Shortfall, profile: Profile) -> Int {
   })
 }
 
+// The ranks are between the tabs and the plot and clear of the scale's labels, and none touch.
+fn expect_ranks_cover_nothing(chart: Chart) {
+  tabs = (chart.bands("shortfall") + chart.bands("unknown")).filter_map(band => band.tab)
+  areas = chart.ranks().map(rank => rank.area).sorted_by(area => area.left)
+  for i, area in areas {
+    expect tabs.all(tab => painted_rows(tab).1 <= area.top) and area.bottom < chart.frame.top - 1
+    expect chart.frame.left <= area.left and area.right <= chart.page().right
+    expect i == 0 or area.left - areas[i - 1].right >= 3
+  }
+}
+
+// Each stretch has its rank under its tab, unless a worse one's is in the way.
+fn expect_ranks(chart: Chart, profile: Profile) {
+  expect_ranks_cover_nothing(chart)
+  ranks = chart.ranks()
+  expect ranks.all(rank => 1 <= rank.number <= profile.shortfalls.size)
+  for found in profile.shortfalls {
+    number = rank_of(found, profile)
+    middle = (chart.x(found.stretch.from) + chart.x(found.stretch.to)) / 2
+
+    // A number is placed to the nearest pixel.
+    match ranks.filter(rank => rank.number == number) {
+      [rank] => expect ((rank.area.left + rank.area.right) / 2 - middle).abs() <= 0.52
+      [] => {
+        reach = 3.5 * F64("{number}".size) + 3
+        expect ranks.any(rank => {
+          rank.number < number and rank.area.left - reach < middle < rank.area.right + reach
+        })
+      }
+      else => panic("{number} is written twice")
+    }
+  }
+}
+
 fn expect_summary(chart: Chart, profile: Profile) {
   summary = chart.svg.all("text")[1].text
   expect summary.contains("unknown in {profile.unknown.size} stretch") == (profile.unknown.size > 0)
@@ -304,6 +373,7 @@ fn expect_true_picture(surveys: Surveys, max_step: Int, width: Width) {
   expect_trace(chart, "Native, aligned", profile.native)
   expect_trace(chart, "100 mV from native", profile.native, lift: 100)
   expect_bands(chart, profile)
+  expect_ranks(chart, profile)
   expect_ticks(chart, profile.posts)
   expect_whole_labels(chart)
 }
