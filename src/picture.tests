@@ -14,6 +14,11 @@ fn walk(rows: Str) -> survey.Survey {
   survey.parse("chainage_m,potential_mv,marker\n{rows}") catch e { panic("{e.message}") }
 }
 
+fn short_stretch(from: Int, to: Int, least_shift: Int) -> Shortfall {
+  worst = survey.Reading { at: from, potential: -600 }
+  Shortfall { stretch: Stretch { from, to }, least_shift, worst }
+}
+
 fn titles(svg: Str) -> List<Text> {
   svg.split_text("<title>").list()[1..].map(rest => "{rest.cut('<').0}")
 }
@@ -49,8 +54,7 @@ test "a single reading makes a picture" {
 }
 
 test "a band covers just its stretch, from the top of the plot to the bottom" {
-  found = Shortfall { stretch: Stretch { from: 20, to: 45 }, least_shift: 0 }
-  expect unit_plot.shortfall(found)
+  expect unit_plot.shortfall(short_stretch(20, 45, 0))
     .text()
     .contains("d='M20,126H45V514H20Z' fill='#d01c1f' stroke='#d01c1f' opacity='0.4'")
 }
@@ -79,11 +83,7 @@ test "of two stretches with one least shift, the summary calls the longer the wo
 
 // Returns the ranks that are written for hairlines at these pixels, given from the worst onward.
 fn ranks_written(pixels: [Int]) -> List<(Text, F64)> {
-  shaded = List.filled_by(pixels.size, i => Shortfall {
-    stretch: Stretch { from: pixels[i], to: pixels[i] },
-    least_shift: i - pixels.size,
-  })
-
+  shaded = List.filled_by(pixels.size, i => short_stretch(pixels[i], pixels[i], i - pixels.size))
   layer = only(read_svg("<svg>{unit_plot.ranks(shaded).text()}</svg>").children)
   layer.children.map(text => (text.text, text.number("x")))
 }

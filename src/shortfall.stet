@@ -1,4 +1,5 @@
 // Compares the off potentials with the native ones, and finds the stretches that fall short.
+import ./survey { Reading }
 import ./trace { Point, Trace }
 import ./units { Millimeters, Millivolts }
 
@@ -13,7 +14,12 @@ pub type Verdict = protected | short | unknown
 data Run { first: Size, last: Size }
 
 pub data Stretch { from: Millimeters, to: Millimeters }
-pub data Shortfall { stretch: Stretch, least_shift: Millivolts }
+
+pub data Shortfall {
+  stretch: Stretch,
+  least_shift: Millivolts,
+  worst: Reading,  // the first off reading with that shift
+}
 
 pub fn Stretch.length(self) -> Millimeters { @to - @from }
 
@@ -28,6 +34,10 @@ pub fn pair_up(off: Trace, native: Trace) -> List<Pair> {
 
 // Protection drives the pipe negative, so a move the other way is a negative shift.
 fn Pair.shift(self) -> Millivolts? { (try @native).potential - @off.potential }
+
+fn Pair.known_shift(self) -> Millivolts {
+  @shift() else panic("a reading that falls short has a shift")
+}
 
 // The rule as SPEC.md gives it, in exact arithmetic.
 pub spec fn due_verdict(pair: Pair) -> Verdict {
@@ -116,11 +126,11 @@ fn Run.shortfall(self, pairs: [Pair]) -> Shortfall {
       and result.least_shift == native.potential - pairs[i].off.potential
   }
 
-  least_shift = pairs[@first..=@last].filter_map(pair => pair.shift()).min()
-    else panic("a reading that falls short has a shift")
+  worst = pairs[@first..=@last].min_by(pair => pair.known_shift()) else panic("a run isn't empty")
   Shortfall {
     stretch: Stretch { from: pairs[@first].off.at, to: pairs[@last].off.at },
-    least_shift,
+    least_shift: worst.known_shift(),
+    worst: Reading { at: worst.off.at, potential: worst.off.potential },
   }
 }
 

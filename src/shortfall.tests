@@ -26,6 +26,11 @@ test "a stretch takes in all its neighbors, and keeps their worst shift" {
     == [(0, 2, 40), (4, 5, 70)]
 }
 
+test "the worst reading is the stretch's first with the least shift" {
+  expect shortfalls([pair(0, 90), pair(1, 40), pair(2, 80), pair(3, 40)]).map(found => found.worst)
+    == [Reading { at: 1, potential: -800 }]
+}
+
 test "a gap in either survey ends a stretch" {
   expect shaded([pair(0, 10), pair(1, 20, off_section: 1)]) == [(0, 0, 10), (1, 1, 20)]
   expect shaded([pair(0, 10), pair(1, 20, native_section: 1)]) == [(0, 0, 10), (1, 1, 20)]
