@@ -1,0 +1,65 @@
+// Lists the stretches for the crew that has to dig.
+import ./landmarks { Landmarks, Location }
+import ./profile { Profile }
+import ./report
+import ./shortfall { Shortfall, Stretch, by_rank }
+import ./units { Millimeters, Millivolts }
+
+// A short stretch's worst reading, with the three potentials at that spot.
+pub data Worst {
+  at: Millimeters,
+  shift: Millivolts,
+  native: Millivolts,
+  off: Millivolts,
+  on: Millivolts?,
+}
+
+pub type Status = short(rank: Int, worst: Worst) | unknown
+
+// `location` is that of the worst reading, or of the start of an unknown stretch.
+pub data Row { status: Status, stretch: Stretch, location: Location }
+
+pub data Listing {
+  caution: Text?,
+  rows: List<Row>,
+  total_short: Millimeters,
+  total_unknown: Millimeters,
+  whole_line: Stretch,
+}
+
+fn worst_of(found: Shortfall, profile: Profile) -> Worst {
+  Worst {
+    at: found.worst.at,
+    shift: found.least_shift,
+    native: found.worst.potential + found.least_shift,
+    off: found.worst.potential,
+    on: profile.on.point_at(found.worst.at)?.potential,
+  }
+}
+
+fn short_rows(profile: Profile, landmarks: Landmarks) -> List<Row> {
+  ranked = by_rank(profile.shortfalls)
+  List.filled_by(ranked.size, i => Row {
+    status: :short(i + 1, worst_of(ranked[i], profile)),
+    stretch: ranked[i].stretch,
+    location: landmarks.locate(ranked[i].worst.at),
+  })
+}
+
+fn unknown_rows(profile: Profile, landmarks: Landmarks) -> List<Row> {
+  profile.unknown.map(stretch => {
+    Row { status: :unknown, stretch, location: landmarks.locate(stretch.from) }
+  })
+}
+
+pub fn Listing.new(profile: Profile) -> Listing {
+  landmarks = Landmarks(profile.posts)
+  (short, unknown) = (short_rows(profile, landmarks), unknown_rows(profile, landmarks))
+  Listing {
+    caution: report.caution(profile.doubts),
+    total_short: short.sum(row => row.stretch.length()),
+    total_unknown: unknown.sum(row => row.stretch.length()),
+    rows: (short + unknown).sorted_by(row => (row.stretch.from, row.stretch.to)),
+    whole_line: profile.extent,
+  }
+}

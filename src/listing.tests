@@ -1,0 +1,117 @@
+import ./chart { Chart }
+import ./picture
+import ./profile { Surveys }
+import ./survey { Markers, Reading, Survey }
+import ./trace { Trace }
+
+// What one survey found at one place. There are few levels and names, so that many of them tie.
+type Stride = Int where 1 <= it <= 4
+type Level = Int where -2 <= it <= 2
+type Name = Int where 0 <= it <= 5
+type Visit { stride: Stride, level: Level?, own_markers: [Name?; 2] }
+type Place { native: Visit, on: Visit, off: Visit }
+type Places = List<Place> where it.size <= 20
+
+const max_step = 3
+
+// Every walk begins and ends at a shared marker, and has those in between to itself.
+fn walk(crew: Str, start: Int, potential: Int, visits: [Visit]) -> Survey {
+  var readings = List<Reading>(), markers: Markers = Map.of_pairs([("start", start)]), at = start
+  for i, visit in visits {
+    at += visit.stride
+    if visit.level is some(level) { readings.push(Reading { at, potential: potential + level }) }
+    for name in visit.own_markers.filter_map(name => name) { markers["{name} {crew} {i}"] = at }
+  }
+
+  readings.push(Reading { at: at + 1, potential })
+  markers["end"] = at + 1
+  Survey { readings, markers }
+}
+
+fn surveys_of(places: [Place]) -> Surveys {
+  Surveys {
+    native: walk("native", 70, -600, places.map(place => place.native)),
+    on: walk("on", 0, -900, places.map(place => place.on)),
+    off: walk("off", -9, -699, places.map(place => place.off)),
+  }
+}
+
+// The model is written from the ticket's words, and looks through every reading and marker.
+fn model_potential(trace: Trace, at: Int) -> Int? {
+  if trace.points.first_where(point => point.at == at) is some(point) { return point.potential }
+
+  before = try trace.points.last_where(point => point.at < at)
+  after = try trace.points.first_where(point => point.at > at)
+  if before.section != after.section { return none }
+
+  weighted = before.potential * (after.at - at) + after.potential * (at - before.at)
+  weighted.floor_div(after.at - before.at)
+}
+
+fn model_worst(stretch: Stretch, profile: Profile, off: Survey) -> Worst {
+  inside = off.readings.filter(reading => stretch.from <= reading.at <= stretch.to).map(reading => {
+    native = model_potential(profile.native, reading.at) else panic("a shaded reading has a shift")
+    on = model_potential(profile.on, reading.at)
+    Worst { at: reading.at, shift: native - reading.potential, native, off: reading.potential, on }
+  })
+
+  inside.first_where(reading => inside.all(other => reading.shift <= other.shift))
+    else panic("a stretch has a reading")
+}
+
+fn model_location(spot: Int, off: Survey) -> Location {
+  choices = off.markers.map((name, at) => ((spot - at).abs(), at, name.char_list(), name))
+  (_, at, _, marker) = choices.min() else panic("there's a marker")
+  Location { marker, offset: spot - at }
+}
+
+fn model_rows(profile: Profile, off: Survey) -> List<Row> {
+  shaded =
+    profile.shortfalls.map(found => (found.stretch, model_worst(found.stretch, profile, off)))
+  var rows = shaded.map(((stretch, worst)) => {
+    ahead = shaded.count(((other, other_worst)) => {
+      longer_by = (other.to - other.from) - (stretch.to - stretch.from)
+      if other_worst.shift != worst.shift { return other_worst.shift < worst.shift }
+      if longer_by != 0 { longer_by > 0 } else { other.from < stretch.from }
+    })
+
+    Row { status: :short(ahead + 1, worst), stretch, location: model_location(worst.at, off) }
+  })
+
+  for stretch in profile.unknown {
+    rows.push(Row { status: :unknown, stretch, location: model_location(stretch.from, off) })
+  }
+
+  rows.sorted_by(row => row.stretch.to).sorted_by(row => row.stretch.from)
+}
+
+test "the rows match a plain model" (places: Places) {
+  surveys = surveys_of(places)
+  profile = Profile(surveys, max_step)
+  expect Listing(profile).rows == model_rows(profile, surveys.off)
+}
+
+test "the list has the picture's stretches, and its totals are their sums" (places: Places) {
+  profile = Profile(surveys_of(places), max_step)
+  (listing, chart) = (Listing(profile), Chart(picture.draw(profile, 1100)))
+  var titles = List<Text>(), short = 0, unknown = 0
+  for row in listing.rows {
+    place = report.describe_stretch(row.stretch)
+    match row.status {
+      :short(_, worst) => {
+        titles.push("Short {place}, least shift {worst.shift} mV")
+        short += row.stretch.to - row.stretch.from
+      }
+      :unknown => {
+        titles.push("Shift unknown {place}")
+        unknown += row.stretch.to - row.stretch.from
+      }
+    }
+  }
+
+  bands = chart.bands("shortfall") + chart.bands("unknown")
+  expect titles.sorted() == bands.map(band => band.title).sorted()
+  expect (listing.total_short, listing.total_unknown) == (short, unknown)
+  expect short + unknown <= listing.whole_line.to - listing.whole_line.from
+  expect listing.caution == chart.caution()
+}
