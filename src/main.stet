@@ -1,7 +1,10 @@
-// The command: reads three surveys of one line, and prints or saves their profile.
+// The command: reads three surveys of one line, and prints or saves their profile, or lists its
+// stretches.
 import cli
 import io
 import system
+import ./listing { Listing }
+import ./listing_csv
 import ./picture
 import ./profile { Profile, Surveys }
 import ./report
@@ -19,6 +22,7 @@ data Options {
   gap: Step = 10,               // readings further apart than this have a gap between them
   width: picture.Width = 1400,  // the picture's width
   out: cli.File?,               // save the picture here, and don't print it
+  list: Bool,                   // print a CSV list of the stretches in place of the picture
 }
 
 Options is cli.Cli {
@@ -27,7 +31,8 @@ Options is cli.Cli {
   off as "--off FILE",
   gap as "--gap METERS",
   width as "--width PIXELS",
-  out as "-o --out FILE"
+  out as "-o --out FILE",
+  list as "--list"
 }
 
 // Why a run stopped, with its exit code.
@@ -40,8 +45,8 @@ table Cause   | exit_code: u8 {
 
 data Failure { cause: Cause, message: Text }
 
-fn cannot_write(error: io.Error) -> Failure {
-  Failure { cause: :unwritable, message: "can't write the picture: {error}" }
+fn cannot_write(output: Str, error: io.Error) -> Failure {
+  Failure { cause: :unwritable, message: "can't write the {output}: {error}" }
 }
 
 fn read_survey(file: cli.File) -> Text {
@@ -62,7 +67,7 @@ fn refuse_to_overwrite_surveys(options: Options) {
     is_same = io.is_same_file(out.path(), file.path()) catch e {
       // Either name may be at fault. It's --out only if the surveys can be read.
       for input in files { _ = read_survey(input) }
-      fail cannot_write(e)
+      fail cannot_write("picture", e)
     }
 
     if is_same {
@@ -115,8 +120,17 @@ fn run(options: Options) {
   }
 
   warn(report.warnings(profile))
-  svg = picture.draw(profile, options.width)
-  io.save_or_print(options.out?.path(), add => add(svg)) catch e { fail cannot_write(e) }
+  if not options.list or options.out is not none {
+    svg = picture.draw(profile, options.width)
+    io.save_or_print(options.out?.path(), add => add(svg)) catch e {
+      fail cannot_write("picture", e)
+    }
+  }
+
+  // This comes last, so that nothing is printed if the picture can't be saved.
+  if options.list {
+    io.write_stdout(listing_csv.write(Listing(profile))) catch e { fail cannot_write("list", e) }
+  }
 }
 
 fn main() -> u8 {

@@ -66,3 +66,37 @@ expect_count 0 'Check the surveys' long.svg
 draw --width 1000000 --out wide.svg 2> /dev/null
 grep -o '<title>[^<]*' long.svg > long.titles
 grep -o '<title>[^<]*' wide.svg | cmp - long.titles
+
+# The list has a row for each of that picture's stretches.
+draw --list > long.csv 2> /dev/null
+expect_count "$(grep -c 'class=.shortfall' long.svg)" '^short,' long.csv
+expect_count "$(grep -c 'class=.unknown' long.svg)" '^unknown,' long.csv
+
+# 100,000 short stretches among as many markers, which are spread out and then all at one spot.
+for spacing in 2 0; do
+  awk -v spacing="$spacing" 'BEGIN {
+    header = "chainage_m,potential_mv,marker"
+    print header > "native.csv"; print header > "on.csv"; print header > "off.csv"
+    for (i = 0; i < 100000; i++) {
+      printf "%d,-600,\n%d,,M%d\n", 2 * i, spacing * i, i > "native.csv"
+      printf "%d,-900,\n%d,,M%d\n", 2 * i, spacing * i, i > "on.csv"
+      printf "%d,%d,\n%d,-750,\n%d,,M%d\n", 2 * i, -601 - i % 99, 2 * i - 1, spacing * i, i > "off.csv"
+    }
+  }'
+  timeout 60 "$PROGRAM" --native native.csv --on on.csv --off off.csv --list --width 1000000 \
+    --out many.svg > "many-$spacing.csv" 2> /dev/null
+  expect_count 100000 '^short,' "many-$spacing.csv"
+done
+
+expect_count 1 '^short,1011,199980,199980,0,199980,1,-600,-601,-900,M99990,0$' many-2.csv
+expect_count 1 '^short,1011,199980,199980,0,199980,1,-600,-601,-900,M0,199980$' many-0.csv
+
+# A list that can't be printed exits with 3, whether the disk is full or the reader has gone.
+status=0
+draw --list > /dev/full 2> refusal || status=$?
+[ "$status" = 3 ]
+expect_count 1 "can't write the list" refusal
+
+{ draw --list 2> refusal || echo "$?" > status; } | head -n 1 > /dev/null
+[ "$(cat status)" = 3 ]
+expect_count 1 "can't write the list" refusal
