@@ -22,10 +22,10 @@ fn Landmarks.first_from(self, at: Millimeters) -> Int {
 // Ties go to the lower chainage, and then to the first name.
 pub fn Landmarks.locate(self, spot: Millimeters) -> Location {
   next = @first_from(spot)
-  nearest = match (@posts.get(next - 1), @posts.get(next)) {
-    (some(behind), some(ahead)) if ahead.at - spot < spot - behind.at => ahead.at
-    (some(behind), _) => behind.at
-    (none, some(ahead)) => ahead.at
+  nearest = match (@posts.get(next - 1)?.at, @posts.get(next)?.at) {
+    (some(behind), some(ahead)) if ahead - spot < spot - behind => ahead
+    (some(behind), _) => behind
+    (none, some(ahead)) => ahead
     (none, none) => panic("the off survey shares a marker with the on one")
   }
 
