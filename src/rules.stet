@@ -165,15 +165,19 @@ pub spec fn avoids_gaps(stretch: Stretch, walk: Walk) -> Bool {
   }
 }
 
-// The least shift is that of the stretch's worst reading, rounded down.
+// The least shift is rounded down, and the worst reading is the stretch's first that has it.
 pub spec fn gives_worst_shift(found: Shortfall, native: Walk, off: Walk) -> Bool {
   (any reading in off.readings {
     found.stretch.from <= reading.at <= found.stretch.to
       and shifts_under(reading, found.least_shift + 1, native)
+      and reading == found.worst
   })
     and every reading in off.readings {
       if found.stretch.from <= reading.at <= found.stretch.to {
         not shifts_under(reading, found.least_shift, native)
+          and if reading.at < found.worst.at {
+            not shifts_under(reading, found.least_shift + 1, native)
+          }
       }
     }
 }

@@ -124,6 +124,13 @@ fn Run.shortfall(self, pairs: [Pair]) -> Shortfall {
   claim any i in @first..=@last {
     pairs[i].native is some(native)
       and result.least_shift == native.potential - pairs[i].off.potential
+      and result.worst.at == pairs[i].off.at
+      and result.worst.potential == pairs[i].off.potential
+      and every j in @first..i {
+        if pairs[j].native is some(earlier) {
+          result.least_shift < earlier.potential - pairs[j].off.potential
+        }
+      }
   }
 
   worst = pairs[@first..=@last].min_by(pair => pair.known_shift()) else panic("a run isn't empty")
@@ -180,16 +187,22 @@ pub spec fn runs_between_readings(stretch: Stretch, pairs: [Pair]) -> Bool {
     and (any pair in pairs { pair.off.at == stretch.to })
 }
 
-// One of the stretch's readings has its least shift, and none has less.
+// The stretch's worst reading has its least shift. None there has less, and none before it as
+// little.
 pub spec fn has_worst_shift(found: Shortfall, pairs: [Pair]) -> Bool {
   (any pair in pairs {
     found.stretch.from <= pair.off.at <= found.stretch.to
       and pair.native is some(native)
       and native.potential - pair.off.potential == found.least_shift
+      and pair.off.at == found.worst.at
+      and pair.off.potential == found.worst.potential
   })
     and every pair in pairs {
       if found.stretch.from <= pair.off.at <= found.stretch.to and pair.native is some(native) {
         native.potential - pair.off.potential >= found.least_shift
+          and if pair.off.at < found.worst.at {
+            native.potential - pair.off.potential > found.least_shift
+          }
       }
     }
 }
