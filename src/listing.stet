@@ -1,5 +1,8 @@
 // Lists the stretches for the crew that has to dig.
+part proofs/listing
+
 import ./landmarks { Landmarks, Location }
+import ./listing_rules
 import ./profile { Profile }
 import ./report
 import ./shortfall { Shortfall, Stretch, by_rank }
@@ -38,12 +41,24 @@ fn worst_of(found: Shortfall, profile: Profile) -> Worst {
 }
 
 fn short_rows(profile: Profile, landmarks: Landmarks) -> List<Row> {
+  claim is_permutation(
+    result.map(row => row.stretch),
+    profile.shortfalls.map(found => found.stretch),
+  )
+
+  claim every row in result { row.status is not :unknown }
+  claim listing_rules.are_ranked(result, profile.shortfalls.size)
+  claim listing_rules.share_no_rank(result)
+
   ranked = by_rank(profile.shortfalls)
-  List.filled_by(ranked.size, i => Row {
+  rows = List.filled_by(ranked.size, i => Row {
     status: :short(i + 1, worst_of(ranked[i], profile)),
     stretch: ranked[i].stretch,
     location: landmarks.locate(ranked[i].worst.at),
   })
+
+  prove rows.map(row => row.stretch) == ranked.map(found => found.stretch)
+  rows
 }
 
 fn unknown_rows(profile: Profile, landmarks: Landmarks) -> List<Row> {
@@ -53,13 +68,23 @@ fn unknown_rows(profile: Profile, landmarks: Landmarks) -> List<Row> {
 }
 
 pub fn Listing.new(profile: Profile) -> Listing {
+  // src/listing_rules.stet spells out the terms of these claims.
+  claim listing_rules.has_each_stretch_once(result.rows, profile.shortfalls, profile.unknown)
+  claim listing_rules.are_in_order(result.rows)
+  claim listing_rules.adds_up(result)
+  claim listing_rules.are_ranked(result.rows, profile.shortfalls.size)
+  claim listing_rules.share_no_rank(result.rows)
+  claim result.whole_line == profile.extent and result.caution == report.caution(profile.doubts)
+
   landmarks = Landmarks(profile.posts)
   (short, unknown) = (short_rows(profile, landmarks), unknown_rows(profile, landmarks))
+  rows = (short + unknown).sorted_by(row => (row.stretch.from, row.stretch.to))
+  proof keeps_each_stretch(rows, short, unknown, profile)
   Listing {
     caution: report.caution(profile.doubts),
     total_short: short.sum(row => row.stretch.length()),
     total_unknown: unknown.sum(row => row.stretch.length()),
-    rows: (short + unknown).sorted_by(row => (row.stretch.from, row.stretch.to)),
+    rows,
     whole_line: profile.extent,
   }
 }

@@ -1,4 +1,5 @@
 // Compares the off potentials with the native ones, and finds the stretches that fall short.
+import ./listing_rules
 import ./survey { Reading }
 import ./trace { Point, Trace }
 import ./units { Millimeters, Millivolts }
@@ -215,6 +216,18 @@ pub spec fn is_rising(pairs: [Pair]) -> Bool {
 
 // Returns the stretches from the one that's ranked 1 to the last.
 pub fn by_rank(shaded: [Shortfall]) -> List<Shortfall> {
+  claim is_permutation(result, shaded)
+  claim every j in 0..result.size {
+    every i in 0..j {
+      not listing_rules.is_worse(
+        result[j].least_shift,
+        result[j].stretch,
+        result[i].least_shift,
+        result[i].stretch,
+      )
+    }
+  }
+
   shaded.sorted_by(found => (found.least_shift, -found.stretch.length(), found.stretch.from))
 }
 
