@@ -1,12 +1,14 @@
 // Lists the stretches for the crew that has to dig.
 part proofs/listing
 
-import ./landmarks { Landmarks, Location }
+import ./landmarks { Landmarks, Location, are_off_posts }
 import ./listing_rules
-import ./profile { Profile }
+import ./profile { Post, Profile, Surveys }
 import ./report
+import ./rules
 import ./shortfall { Shortfall, Stretch, by_rank }
 import ./units { Millimeters, Millivolts }
+import ./walk { walked }
 
 // A short stretch's worst reading, with the three potentials at that spot.
 pub data Worst {
@@ -41,6 +43,7 @@ fn worst_of(found: Shortfall, profile: Profile) -> Worst {
 }
 
 fn short_rows(profile: Profile, landmarks: Landmarks) -> List<Row> {
+  proved require are_off_posts(landmarks.posts, profile.posts)
   claim is_permutation(
     result.map(row => row.stretch),
     profile.shortfalls.map(found => found.stretch),
@@ -49,6 +52,7 @@ fn short_rows(profile: Profile, landmarks: Landmarks) -> List<Row> {
   claim every row in result { row.status is not :unknown }
   claim listing_rules.are_ranked(result, profile.shortfalls.size)
   claim listing_rules.share_no_rank(result)
+  claim every row in result { is_from_profile(row, profile) }
 
   ranked = by_rank(profile.shortfalls)
   rows = List.filled_by(ranked.size, i => Row {
@@ -74,6 +78,7 @@ pub fn Listing.new(profile: Profile) -> Listing {
   claim listing_rules.adds_up(result)
   claim listing_rules.are_ranked(result.rows, profile.shortfalls.size)
   claim listing_rules.share_no_rank(result.rows)
+  claim every row in result.rows { is_from_profile(row, profile) }
   claim result.whole_line == profile.extent and result.caution == report.caution(profile.doubts)
 
   landmarks = Landmarks(profile.posts)
@@ -86,5 +91,20 @@ pub fn Listing.new(profile: Profile) -> Listing {
     total_unknown: unknown.sum(row => row.stretch.length()),
     rows,
     whole_line: profile.extent,
+  }
+}
+
+// Each row is true of the surveys as they were walked, and not just of the profile.
+pub proof fn rows_are_true(surveys: Surveys, max_step: Millimeters) {
+  claim if Profile(surveys, max_step) returns profile and Listing(profile) returns listing {
+    every row in listing.rows { listing_rules.is_true_row(row, surveys, profile, max_step) }
+  }
+
+  if Profile(surveys, max_step) returns profile and Listing(profile) returns listing {
+    prove every row in listing.rows {
+      listing_rules.is_true_row(row, surveys, profile, max_step)
+    } by {
+      row_follows_walks(row, surveys, profile, max_step)
+    }
   }
 }

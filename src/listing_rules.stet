@@ -1,8 +1,12 @@
 // What's claimed of the list, in the words of its reader. These call none of the code that they
 // judge.
 import ./landmarks { Location }
-import ./listing { Listing, Row }
+import ./listing { Listing, Row, Worst }
+import ./profile { Profile, Surveys }
+import ./rules
 import ./shortfall { Shortfall, Stretch }
+import ./survey { Markers }
+import ./walk { Walk, walked }
 
 // Each shaded stretch has one short row, each hatched one has one unknown row, and that's all.
 pub spec fn has_each_stretch_once(rows: [Row], shaded: [Shortfall], hatched: [Stretch]) -> Bool {
@@ -74,4 +78,72 @@ pub spec fn is_as_good(location: Location, spot: Int, name: Text, at: Int) -> Bo
 
   (distance, other) = (max(location.offset, -location.offset), max(spot - at, at - spot))
   distance < other or (distance == other and chosen_at < at)
+}
+
+// The profile only says where alignment put each reading.
+pub spec fn is_true_row(row: Row, surveys: Surveys, profile: Profile, max_step: Int) -> Bool {
+  opaque
+  native = walked(surveys.native, profile.native, max_step)
+  on = walked(surveys.on, profile.on, max_step)
+  off = walked(surveys.off, profile.off, max_step)
+  match row.status {
+    :short(_, worst) => leads_to_worst_reading(row, worst.shift, surveys.off.markers, native, off)
+      and is_first_so_low(worst, row.stretch, native, off)
+      and has_true_potentials(worst, native, on, off)
+      and is_located(row.location, worst.at, surveys.off.markers)
+    :unknown => is_located(row.location, row.stretch.from, surveys.off.markers)
+  }
+}
+
+// The spot is measured from the best of these markers, and its offset is exact.
+pub spec fn is_located(location: Location, spot: Int, markers: Markers) -> Bool {
+  markers.get(location.marker) is some(chosen_at)
+    and chosen_at + location.offset == spot
+    and every name, at in markers { is_as_good(location, spot, name, at) }
+}
+
+// This is the survey's potential at this chainage, rounded down.
+spec fn is_potential(potential: Int, at: Int, walk: Walk) -> Bool {
+  walk.is_under(at, potential + 1) and not walk.is_under(at, potential)
+}
+
+spec fn has_true_potentials(worst: Worst, native: Walk, on: Walk, off: Walk) -> Bool {
+  (any reading in off.readings { reading.at == worst.at and reading.potential == worst.off })
+    and is_potential(worst.native, worst.at, native)
+    and worst.shift == worst.native - worst.off
+    and match worst.on {
+      some(potential) => is_potential(potential, worst.at, on)
+      none => not on.covers(worst.at)
+    }
+}
+
+// No reading of the stretch that's before this one has as low a rounded shift.
+spec fn is_first_so_low(worst: Worst, stretch: Stretch, native: Walk, off: Walk) -> Bool {
+  every reading in off.readings {
+    if stretch.from <= reading.at < worst.at {
+      not rules.shifts_under(reading, worst.shift + 1, native)
+    }
+  }
+}
+
+// A crew that walks the offset from the marker stands on one of the stretch's off readings, which
+// has the listed shift, and no other there has a lower one.
+spec fn leads_to_worst_reading(
+  row: Row,
+  shift: Int,
+  markers: Markers,
+  native: Walk,
+  off: Walk,
+) -> Bool {
+  markers.get(row.location.marker) is some(post)
+    and (any reading in off.readings {
+      reading.at == post + row.location.offset
+        and row.stretch.from <= reading.at <= row.stretch.to
+        and rules.shifts_under(reading, shift + 1, native)
+    })
+    and every reading in off.readings {
+      if row.stretch.from <= reading.at <= row.stretch.to {
+        not rules.shifts_under(reading, shift, native)
+      }
+    }
 }
