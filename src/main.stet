@@ -98,8 +98,26 @@ fn run(options: Options) {
   // What's drawn is the very profile that the rules were proved of.
   claim before picture.draw(drawn, _) { last Profile.new returned made and identical(made, drawn) }
 
-  // No picture goes out until every lone marker has been reported.
+  // So is what's listed, and that list is what's printed.
+  claim before Listing.new(listed) { last Profile.new returned made and identical(made, listed) }
+  claim before io.write_stdout(printed) {
+    last Listing.new returned made
+      and last listing_csv.write(written) returned csv
+      and made == written
+      and printed == csv.bytes
+  }
+
+  // The list waits until the picture that was asked for is saved.
+  claim before io.write_stdout(_) { options.out is none or io.save_or_print returned _ }
+
+  // No picture or list goes out until every lone marker has been reported.
   claim before io.save_or_print(_, _) {
+    last Profile.new(surveys, _) returned _
+      and last warn(lines) returned _
+      and report.reports_lone_markers(lines, surveys)
+  }
+
+  claim before io.write_stdout(_) {
     last Profile.new(surveys, _) returned _
       and last warn(lines) returned _
       and report.reports_lone_markers(lines, surveys)
