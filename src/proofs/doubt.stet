@@ -88,6 +88,8 @@ pub proof fn finds_all_distorted_spans(
   }
 
   finds_distorted_spans(:native, native_alignment, surveys.native.markers, current)
+
+  // The on survey's spans are found in the same way, against the off survey's markers.
   finds_distorted_spans(:on, on_alignment, surveys.on.markers, surveys.off.markers)
 
   // The list splits where the native survey's spans end.

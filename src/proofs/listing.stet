@@ -28,6 +28,7 @@ spec fn is_located_among(location: Location, spot: Int, posts: [Post]) -> Bool {
     }
 }
 
+// The row says what the profile does. `rows_are_true` carries that over to the surveys.
 spec fn is_from_profile(row: Row, profile: Profile) -> Bool {
   match row.status {
     :short(_, worst) => is_located_among(row.location, worst.at, profile.posts)
@@ -48,14 +49,6 @@ proof fn posts_follow_markers(location: Location, spot: Int, surveys: Surveys, p
   require rules.is_aligned(profile, surveys), rules.lists_every_marker(profile.posts, surveys)
   require is_located_among(location, spot, profile.posts)
   claim listing_rules.is_located(location, spot, surveys.off.markers)
-
-  prove every post in profile.posts {
-    post.found_in.has(:off) == surveys.off.markers.has(post.name)
-  }
-
-  prove every post in profile.posts {
-    if surveys.off.markers.get(post.name) is some(at) { post.at == at }
-  }
 }
 
 proof fn row_follows_walks(row: Row, surveys: Surveys, profile: Profile, max_step: Int) {
@@ -72,10 +65,11 @@ proof fn row_follows_walks(row: Row, surveys: Surveys, profile: Profile, max_ste
   match row.status {
     :short(_, worst) => {
       posts_follow_markers(row.location, worst.at, surveys, profile)
+
+      // The row has an on potential exactly where the on survey does.
       walk.covers_as_walked(surveys.on, profile.on, max_step, worst.at)
       if worst.on is some(potential) {
         walk.rounding_changes_no_side(surveys.on, profile.on, max_step, worst.at, potential)
-        walk.rounding_changes_no_side(surveys.on, profile.on, max_step, worst.at, potential + 1)
       }
     }
     :unknown => posts_follow_markers(row.location, row.stretch.from, surveys, profile)

@@ -106,7 +106,6 @@ proof fn shading_follows_walks(pairs: [Pair], native: Walk, off: Walk) {
       shifts_follow_walks(pairs, native, off, found.least_shift + 1)
     }
 
-    prove every found in shaded { rules.avoids_gaps(found.stretch, off) }
     prove every found in shaded {
       every k in 1..native.size() {
         if native.has_gap_before(k) {
@@ -116,7 +115,6 @@ proof fn shading_follows_walks(pairs: [Pair], native: Walk, off: Walk) {
     } by {
       // A gap that began inside the stretch would be between two of its readings, and split it.
       start = native.points[k - 1].at
-      prove native.covers(found.stretch.from)
       if found.stretch.from <= start < found.stretch.to {
         i = last_up_to(pairs, start) + 1
         prove 0 < i < pairs.size
