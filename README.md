@@ -1,6 +1,6 @@
 # Polarization Shift Profile
 
-Draws a buried pipeline's on, instant-off and native potentials as one SVG profile. It stretches the native survey between shared marker posts until it agrees with this year's on distance, and then shades each stretch where the off potential has shifted less than 100 mV from native.
+Draws a buried pipeline's on, instant-off and native potentials as one SVG profile. It stretches the native survey between shared marker posts until it agrees with this year's on distance, and then shades each stretch where the off potential has shifted less than 100 mV from native. It can also list those stretches for the crew that has to dig.
 
 ## Running it
 This builds the program, makes up three surveys and draws them:
@@ -10,7 +10,7 @@ This builds the program, makes up three surveys and draws them:
     sh ../examples/make-surveys.sh
     ./main --native native.csv --on on.csv --off off.csv --out profile.svg
 
-Without `--out`, it prints the SVG. `--gap METERS` says how far apart two readings may be before there's a gap between them (10 by default), and `--width PIXELS` gives a long line more room (1400 by default).
+Without `--out`, it prints the SVG. `--list` prints a CSV list in place of the picture, which is still saved if there's an `--out`. `--gap METERS` says how far apart two readings may be before there's a gap between them (10 by default), and `--width PIXELS` gives a long line more room (1400 by default).
 
 Each survey is a CSV file like this, in UTF-8. A row has a reading, a marker or both, and rows may come in any order. Potentials are whole millivolts, with their sign.
 
@@ -19,7 +19,7 @@ Each survey is a CSV file like this, in UTF-8. A row has a reading, a marker or 
     2.5,-615,
     3.75,,Road fence
 
-Markers that the native survey and this year's don't share are reported on standard error, and so is pipe whose shift is unknown. The exit code is 0 if the picture was made, 1 if a survey is invalid or can't be aligned, 2 for a wrong option or an unreadable file, and 3 if the picture couldn't be written.
+Markers that the native survey and this year's don't share are reported on standard error, and so is pipe whose shift is unknown. The exit code is 0 if the picture or list was made, 1 if a survey is invalid or can't be aligned, 2 for a wrong option or an unreadable file, and 3 if the picture or the list couldn't be written. No list is printed if the surveys are refused or the picture can't be saved.
 
 ## Surveys that can't be right
 An ordinary slip can clear bad pipe, so the command warns of three kinds. The picture is still made, with exit code 0, and a red line under its summary names the kinds that were found, as in "Check the surveys: minus signs, marker distances."
@@ -35,8 +35,38 @@ Exactly half, exactly 10 m and exactly a tenth give no warning. **A smaller slip
 ## Reading the picture
 More negative potentials are higher up, and the off trace has to reach the dashed line. A shaded stretch goes from faint amber, for a worst shift just under 100 mV, to red, for none at all. Hatching means that the shift is unknown. Each stretch also has a tab above the plot, gray if it's unknown, which shows even where the stretch is thinner than a pixel. In a browser, point at a stretch or a marker tick for its exact chainage.
 
+The number under a short stretch's tab is its rank in the list, and the summary's worst stretch is the one ranked 1. Where numbers would touch, the worse stretch keeps its own. A larger `--width` makes room for more.
+
+## Reading the list
+    status,rank,from_m,to_m,length_m,worst_m,shift_mv,native_mv,off_mv,on_mv,marker,offset_m
+    short,1,5,15,10,10,40,-600,-640,-900,A,10
+    unknown,,20,40,20,,,,,,B,-15
+    total short,,,,10,,,,,,,
+    total unknown,,,,20,,,,,,,
+    whole line,,0,45,45,,,,,,,
+
+Here the place to dig is 10 m past marker A, and the shift is unknown for 20 m, starting 15 m before marker B. Rows are in order of `from_m`, and then of `to_m`. Meters are exact, on the off survey's chainage.
+
+| Column | What it holds |
+|-|-|
+| `status` | `short` for a shaded stretch, and `unknown` for a hatched one |
+| `rank` | 1 for the lowest `shift_mv`. Ties go to the longer stretch, then to the lower chainage |
+| `from_m`, `to_m` | the stretch's ends |
+| `length_m` | `to_m` less `from_m`, so a stretch of one reading has length 0 |
+| `worst_m` | the stretch's first off reading whose rounded shift is `shift_mv` |
+| `shift_mv` | the stretch's least shift, rounded down |
+| `native_mv`, `off_mv`, `on_mv` | the potentials at `worst_m`. Native and on come from the aligned traces, rounded down. `on_mv` is blank in a gap of the on survey, or beyond its ends |
+| `marker` | the off survey's marker that's nearest to `worst_m`, or to `from_m` in an unknown row. Ties go to the lower chainage, then to the first name by Unicode code points |
+| `offset_m` | that spot's chainage less the marker's, so it's negative before the post |
+
+The last three rows are always there. The totals add up the rows' lengths, and the whole line goes from the first reading or marker of any survey to the last. If the picture has a "Check the surveys" line, those words are in a row just under the header.
+
+**Short pipe may reach past a row's ends,** since the shift is judged only at off readings. It may go on as far as the next reading on either side, so the lengths and their total can understate it.
+
+Marker names are written as they are. A spreadsheet may turn one such as `007` into a number, or run one that starts with `=` as a formula, so import that column as text.
+
 ## What's proved
-The proofs start from the three surveys as they were read, and stop at the profile that's handed to the drawing code. They hold for every run that gets that far, and take the files at their word, even where there's a warning. Most are claims on `Profile.new` in src/profile.stet, whose terms are in src/rules.stet.
+The proofs start from the three surveys as they were read, and stop at the profile that's handed to the drawing code and the list that's handed to the CSV writer. They hold for every run that gets that far, and take the files at their word, even where there's a warning. Most are claims on `Profile.new` in src/profile.stet, whose terms are in src/rules.stet. The list's are in src/listing.stet and src/listing_rules.stet.
 
 **Alignment**
 - A marker that two aligned surveys share has its tick exactly at the current survey's chainage, and so does any reading taken at that post. That goes for native against this year's, and for on against off. The off survey never moves.
@@ -64,17 +94,27 @@ The proofs start from the three surveys as they were read, and stop at the profi
 - The words for the picture's red line name just the kinds that were found, and there are none if nothing was. Drawing them is only tested.
 - The rules for alignment, refusal, shading and hatching hold whether or not anything is found.
 
+**The list**
+- It has one short row for each shaded stretch, one unknown row for each hatched one, and no others, in order of their starts and then of their ends. The totals are the sums of those rows' lengths, and the whole line goes from the first reading or marker to the last.
+- A short row's offset from its marker lands exactly on an off reading in that stretch. That reading has the listed shift, none there has a lower one, and none before it has as low a one once rounded.
+- The three potentials are those at that reading, with native and on rounded down. The on potential is missing exactly where the on survey has a gap or has ended.
+- A row's marker is the off survey's nearest, with ties settled as above, and the offset is exact.
+- The ranks go from 1 to the number of short stretches, in the order given above, and no two rows share one.
+- The list has the same "Check the surveys" words that are made for the picture.
+
 **The command**
-- Each survey is the one loaded for its own option, the gap is `--gap`, and the profile that's drawn and warned of is the one that these rules are about.
-- For each marker that's in only one survey, there's a warning that names it and that survey. As many lines are logged as there are warnings, before any picture is printed or saved. That each line carries its warning is only tested.
+- Each survey is the one loaded for its own option, the gap is `--gap`, and the profile that's drawn, listed and warned of is the one that these rules are about.
+- For each marker that's in only one survey, there's a warning that names it and that survey. As many lines are logged as there are warnings, before any picture or list is printed or saved. That each line carries its warning is only tested.
+- With `--out`, a list is printed only after the picture has been saved.
 
 ## What's only tested
 - **Reading the CSV files and the options.** Generated rows are written out and read back.
-- **All of the drawing,** which rounds to a hundredth of a pixel. Tests read whole SVG files back by their labeled scales and their legend, and check every trace, band and tick, on generated surveys and on the command's own output. They work out that marker labels and the red line fit on the page, and that the red line covers nothing. No test renders a picture, so nothing checks that text is legible or that other text doesn't overlap.
+- **All of the drawing,** which rounds to a hundredth of a pixel. Tests read whole SVG files back by their labeled scales and their legend, and check every trace, band, rank and tick, on generated surveys and on the command's own output. They work out that marker labels and the red line fit on the page, and that the red line and the ranks cover nothing. No test renders a picture, so nothing checks that text is legible or that other text doesn't overlap.
+- **Writing the list as CSV,** including `length_m` and the quoting. Generated rows are written out and read back by a CSV reader. A script lists 100,000 stretches among as many markers, and prints to a full disk and a closed pipe.
 - **The rest of the reports:** the chainage that they give, the warnings about unknown pipe and about markers that only the on and off surveys share, the wording of the three kinds of warning, the summary, the error messages and the exit codes. On generated markers, a refusal's whole message is compared with the true reasons, including which places are estimates.
 - **Saving.** `--out` is tried with kills, power cuts and disk faults in a simulation, and with links to a survey on a real disk. Names that can't be looked up are tried as `--out` and as each survey.
 
-The shading is also compared with a plain model on generated surveys.
+On generated surveys, the shading and the list's rows are also compared with plain models, and the rows with the picture's bands.
 
 ## What's checked at run time
-Overflow, indexes, and that a survey's readings are in rising order. A failed check stops the program with exit code 101 and no picture. It isn't proved that none can fail. The input's ranges are meant to keep overflow out of reach, and the largest numbers that they allow are tested.
+Overflow, indexes, and that a survey's readings are in rising order. A failed check stops the program with exit code 101 and no picture or list, though with `--list` the picture may have been saved already. It isn't proved that none can fail. The input's ranges are meant to keep overflow out of reach, and the largest numbers that they allow are tested.
