@@ -1,19 +1,21 @@
 # Notes
 
 ## Open questions for the owner
-None.
+- **Should `--halfway` reach into hatched pipe?** The ticket moves every end that has an off reading beyond it. Next to a gap, that would shade the gap and join the stretches on its two sides, against rule 5. So an end stays at its reading wherever the pipe to the next off reading is hatched. That also goes for a native gap that only begins past the halfway point, and for a next reading that's beyond the native survey's end. Reaching there needn't cross a gap, but the same meters would be both shaded and hatched, and in both totals.
 
 ## Rules that must always hold
 1. After alignment, a marker that both surveys share is exactly where the current survey has it.
 2. Alignment never makes chainage run backward.
 3. A marker that's in only one survey is reported, and is never used for alignment.
 4. A reading is inside a shaded stretch exactly when its shift is under 100 mV. Rounding to whole millivolts never changes which side of 100 mV it's on.
-5. Shaded stretches are as long as they can be, never overlap, and never cross a gap.
+5. Shaded stretches are as long as they can be, never overlap, and never cross a gap, even with `--halfway`.
 6. Pipe whose shift is unknown is never passed off as protected, apart from at most `--gap` beyond each end of the off readings.
 7. Each of the three warnings about surveys that can't be right (signs, on against off, marker distances) is given exactly when its rule is met, and the picture then says so too.
 8. No warning changes the alignment, the shading, the hatching or the exit code.
 9. The list has exactly the picture's shaded and hatched stretches, each once, and the totals are their sums.
 10. A short row's offset from its marker lands exactly on an off reading in that stretch, and none there has a lower `shift_mv`.
+11. Without `--halfway`, every shaded stretch in a picture or a list runs from its first short reading to its last.
+12. With `--halfway`, there are just as many short stretches, and each has the same worst reading, shift, potentials, marker and offset as without it.
 
 ## Other rules
 **Alignment**
@@ -34,7 +36,8 @@ None.
 - A gap is two neighboring readings of one survey that are more than `--gap` apart as walked. One in the off or the native survey ends a stretch. One in the on survey breaks the on trace, and ends no stretch.
 - The shift is taken only at off readings, so a native dip between two of them isn't shaded. The native potential there is interpolated between its two neighbors and rounded down, and never taken across a gap or beyond the native survey's ends. If alignment squeezes several native readings onto that very spot, the first one counts.
 - The shift is unknown in a gap of the off survey, in a part of it that the native survey doesn't cover, and at an end of the line that it misses by more than `--gap`. The line goes from the first reading or marker of any survey to the last. Such pipe is reported and hatched, and isn't shaded.
-- A shaded stretch runs from its first short reading to its last, so one reading is a hairline. A hatched one reaches to the nearest readings whose shift is known, or else to the end of the line.
+- Without `--halfway`, a shaded stretch of one reading is a hairline. A hatched stretch reaches to the nearest readings whose shift is known, or else to the end of the line.
+- With `--halfway`, each end of a shaded stretch moves halfway to the next off reading, rounded toward the stretch to a whole millimeter. It stays if there's no such reading, or if the pipe between the two is hatched. The picture, the list and the ranks all go by the new ends.
 
 **Surveys that can't be right**
 - These warnings come after the others, in the order below. Exactly half, exactly 10 m and exactly a tenth give none.
