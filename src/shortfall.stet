@@ -114,8 +114,28 @@ pub spec fn are_in_one_section(a: Pair, b: Pair) -> Bool {
   }
 }
 
-fn Run.shortfall(self, pairs: [Pair]) -> Shortfall {
-  claim result.stretch.from == pairs[@first].off.at and result.stretch.to == pairs[@last].off.at
+// Returns how far a short reading reaches toward its neighbor. It doesn't reach into hatched pipe,
+// which is across a gap or toward a reading with no native potential.
+fn Pair.halfway_to(self, neighbor: Pair) -> Millimeters {
+  if has_gap_between(self, neighbor) { return @off.at }
+
+  @off.at + (neighbor.off.at - @off.at) / 2  // On either side, this rounds toward the reading.
+}
+
+fn Run.stretch(self, pairs: [Pair], halfway: Bool) -> Stretch {
+  (first, last) = (pairs[@first], pairs[@last])
+  Stretch {
+    from: if halfway and @first > 0 { first.halfway_to(pairs[@first - 1]) } else { first.off.at },
+    to: if halfway and @last < pairs.size - 1 {
+      last.halfway_to(pairs[@last + 1])
+    } else {
+      last.off.at
+    },
+  }
+}
+
+fn Run.shortfall(self, pairs: [Pair], halfway: Bool) -> Shortfall {
+  claim result.stretch == @stretch(pairs, halfway)
   claim every i in @first..=@last {
     if pairs[i].native is some(native) {
       result.least_shift <= native.potential - pairs[i].off.potential
@@ -136,14 +156,15 @@ fn Run.shortfall(self, pairs: [Pair]) -> Shortfall {
 
   worst = pairs[@first..=@last].min_by(pair => pair.known_shift()) else panic("a run isn't empty")
   Shortfall {
-    stretch: Stretch { from: pairs[@first].off.at, to: pairs[@last].off.at },
+    stretch: @stretch(pairs, halfway),
     least_shift: worst.known_shift(),
     worst: Reading { at: worst.off.at, potential: worst.off.potential },
   }
 }
 
-// Returns the stretches to shade. Each goes from its first short reading to its last.
-pub fn shortfalls(pairs: [Pair]) -> List<Shortfall> {
+// Returns the stretches to shade. Each goes from its first short reading to its last, and with
+// `halfway`, on toward the readings beyond those.
+pub fn shortfalls(pairs: [Pair], halfway: Bool = false) -> List<Shortfall> {
   // This is by chainage, as the engineer sees it, where the claim on `short_runs` is by index.
   claim if is_rising(pairs) {
     every pair in pairs {
@@ -170,22 +191,35 @@ pub fn shortfalls(pairs: [Pair]) -> List<Shortfall> {
     }
   }
 
-  // No stretch is empty, or reaches past its readings into a gap or toward protected pipe.
+  // No stretch is empty, or reaches past its readings into a gap or further than it was asked to.
   claim if is_rising(pairs) {
-    every found in result { runs_between_readings(found.stretch, pairs) }
+    every found in result { has_due_ends(found.stretch, pairs, halfway) }
   }
 
   claim if is_rising(pairs) {
     every found in result { has_worst_shift(found, pairs) }
   }
 
-  short_runs(pairs).map(run => run.shortfall(pairs))
+  short_runs(pairs).map(run => run.shortfall(pairs, halfway))
 }
 
-pub spec fn runs_between_readings(stretch: Stretch, pairs: [Pair]) -> Bool {
-  stretch.from <= stretch.to
-    and (any pair in pairs { pair.off.at == stretch.from })
-    and (any pair in pairs { pair.off.at == stretch.to })
+pub spec fn has_due_ends(stretch: Stretch, pairs: [Pair], halfway: Bool) -> Bool {
+  (any i in 0..pairs.size {
+    stretch.from <= pairs[i].off.at <= stretch.to
+      and if halfway and i > 0 and are_in_one_section(pairs[i - 1], pairs[i]) {
+        0 <= 2 * stretch.from - pairs[i - 1].off.at - pairs[i].off.at <= 1
+      } else {
+        stretch.from == pairs[i].off.at
+      }
+  })
+    and any i in 0..pairs.size {
+      stretch.from <= pairs[i].off.at <= stretch.to
+        and if halfway and i + 1 < pairs.size and are_in_one_section(pairs[i], pairs[i + 1]) {
+          0 <= pairs[i].off.at + pairs[i + 1].off.at - 2 * stretch.to <= 1
+        } else {
+          stretch.to == pairs[i].off.at
+        }
+    }
 }
 
 // The stretch's worst reading has its least shift. None there has less, and none before it as

@@ -5,8 +5,8 @@ fn pair(at: Int, shift: Int?, off_section: Int = 0, native_section: Int = 0) -> 
   }
 }
 
-fn shaded(pairs: [Pair]) -> List<(Int, Int, Int)> {
-  shortfalls(pairs).map(found => (found.stretch.from, found.stretch.to, found.least_shift))
+fn shaded(pairs: [Pair], halfway: Bool = false) -> List<(Int, Int, Int)> {
+  shortfalls(pairs, halfway).map(found => (found.stretch.from, found.stretch.to, found.least_shift))
 }
 
 fn hatched(pairs: [Pair], from: Int, to: Int) -> List<(Int, Int)> {
@@ -34,6 +34,35 @@ test "the worst reading is the stretch's first with the least shift" {
 test "a gap in either survey ends a stretch" {
   expect shaded([pair(0, 10), pair(1, 20, off_section: 1)]) == [(0, 0, 10), (1, 1, 20)]
   expect shaded([pair(0, 10), pair(1, 20, native_section: 1)]) == [(0, 0, 10), (1, 1, 20)]
+}
+
+test "a stretch can reach halfway to the readings beyond it, if there are any" {
+  expect shaded([pair(0, 150), pair(4, 50), pair(10, 150)], halfway: true) == [(2, 7, 50)]
+  expect shaded([pair(0, 50), pair(4, 150), pair(10, 60), pair(20, 70)], halfway: true)
+    == [(0, 2, 50), (7, 20, 60)]
+  expect shaded([pair(3, 50)], halfway: true) == [(3, 3, 50)]
+}
+
+test "a halfway point is rounded toward its stretch, on either side of zero" {
+  at = each(-100, -1, 0, 101)
+  expect shaded([pair(at - 3, 150), pair(at, 50), pair(at + 5, 150)], halfway: true)
+    == [(at - 1, at + 2, 50)]
+
+  // So a protected reading is never shaded, however near it is.
+  expect shaded([pair(at - 1, 50), pair(at, 150), pair(at + 1, 60)], halfway: true)
+    == [(at - 1, at - 1, 50), (at + 1, at + 1, 60)]
+}
+
+test "a stretch doesn't reach into a gap in either survey" {
+  (off, native) = each((1, 0), (0, 1))
+  pairs = [pair(0, 150), pair(4, 10), pair(40, 20, off, native), pair(44, 150, off, native)]
+  expect shaded(pairs, halfway: true) == [(2, 4, 10), (40, 42, 20)]
+  expect shaded([pair(0, 150), pair(40, 20, off, native)], halfway: true) == [(40, 40, 20)]
+}
+
+test "a stretch doesn't reach toward a reading with no native potential" {
+  expect shaded([pair(0, none), pair(4, 50), pair(10, 150)], halfway: true) == [(4, 7, 50)]
+  expect shaded([pair(0, 150), pair(4, 50), pair(10, none)], halfway: true) == [(2, 4, 50)]
 }
 
 test "the lowest shift ranks first, then the longer stretch, then the lower chainage" {
