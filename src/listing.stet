@@ -95,12 +95,13 @@ pub fn Listing.new(profile: Profile) -> Listing {
 }
 
 // Each row is true of the surveys as they were walked, and not just of the profile.
-pub proof fn rows_are_true(surveys: Surveys, max_step: Millimeters) {
-  claim if Profile(surveys, max_step) returns profile and Listing(profile) returns listing {
+pub proof fn rows_are_true(surveys: Surveys, max_step: Millimeters, halfway: Bool) {
+  claim if Profile(surveys, max_step, halfway) returns profile
+      and Listing(profile) returns listing {
     every row in listing.rows { listing_rules.is_true_row(row, surveys, profile, max_step) }
   }
 
-  if Profile(surveys, max_step) returns profile and Listing(profile) returns listing {
+  if Profile(surveys, max_step, halfway) returns profile and Listing(profile) returns listing {
     prove every row in listing.rows {
       listing_rules.is_true_row(row, surveys, profile, max_step)
     } by {

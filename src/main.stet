@@ -16,13 +16,14 @@ type Step = Meters where it > 0, "must be more than 0"
 // Draws a pipeline's on, off and native potentials as an SVG profile. Each survey is a CSV file
 // with the columns chainage_m, potential_mv and marker.
 data Options {
-  native: cli.File,             // potentials from before protection
-  on: cli.File,                 // this year's on potentials
-  off: cli.File,                // this year's instant-off potentials
-  gap: Step = 10,               // readings further apart than this have a gap between them
+  native: cli.File,  // potentials from before protection
+  on: cli.File,  // this year's on potentials
+  off: cli.File,  // this year's instant-off potentials
+  gap: Step = 10,  // readings further apart than this have a gap between them
   width: picture.Width = 1400,  // the picture's width
-  out: cli.File?,               // save the picture here, and don't print it
-  list: Bool,                   // print a CSV list of the stretches in place of the picture
+  out: cli.File?,  // save the picture here, and don't print it
+  list: Bool,  // print a CSV list of the stretches in place of the picture
+  halfway: Bool,  // extend short stretches halfway to the next off reading, if not hatched
 }
 
 Options is cli.Cli {
@@ -32,7 +33,8 @@ Options is cli.Cli {
   gap as "--gap METERS",
   width as "--width PIXELS",
   out as "-o --out FILE",
-  list as "--list"
+  list as "--list",
+  halfway as "--halfway"
 }
 
 // Why a run stopped, with its exit code.
@@ -83,9 +85,10 @@ fn warn(warnings: [Text]) {
 }
 
 fn run(options: Options) {
-  // Each survey comes from its own option's file, and the gap is the one that was asked for.
-  claim before Profile.new(surveys, max_step) {
+  // Each survey comes from its own option's file, and the gap and the ends are as asked for.
+  claim before Profile.new(surveys, max_step, halfway) {
     max_step == options.gap.units
+      and halfway == options.halfway
       and (any load(file) returned loaded {
         file == options.native and identical(loaded, surveys.native)
       })
@@ -112,13 +115,13 @@ fn run(options: Options) {
 
   // No picture or list goes out until every lone marker has been reported.
   claim before io.save_or_print(_, _) {
-    last Profile.new(surveys, _) returned _
+    last Profile.new(surveys, _, _) returned _
       and last warn(lines) returned _
       and report.reports_lone_markers(lines, surveys)
   }
 
   claim before io.write_stdout(_) {
-    last Profile.new(surveys, _) returned _
+    last Profile.new(surveys, _, _) returned _
       and last warn(lines) returned _
       and report.reports_lone_markers(lines, surveys)
   }
@@ -133,7 +136,7 @@ fn run(options: Options) {
 
   refuse_to_overwrite_surveys(options)
   surveys = Surveys { native: load(options.native), on: load(options.on), off: load(options.off) }
-  profile = Profile(surveys, options.gap.units) catch e {
+  profile = Profile(surveys, options.gap.units, options.halfway) catch e {
     fail Failure { cause: :bad_surveys, message: report.describe_misaligned(e) }
   }
 

@@ -108,8 +108,9 @@ fn line_to_judge(extent: Stretch, off: Trace, max_step: Millimeters) -> Stretch 
   }
 }
 
-// Readings that are more than `max_step` apart have a gap between them.
-pub fn Profile.new(surveys: Surveys, max_step: Millimeters) -> Profile {
+// Readings that are more than `max_step` apart have a gap between them. With `halfway`, each short
+// stretch reaches halfway to the off readings beyond it.
+pub fn Profile.new(surveys: Surveys, max_step: Millimeters, halfway: Bool = false) -> Profile {
   // src/rules.stet spells out the terms of these claims.
   claim if fails { rules.is_unalignable(surveys) }
   claim if succeeds { rules.is_aligned(result, surveys) }
@@ -172,6 +173,7 @@ pub fn Profile.new(surveys: Surveys, max_step: Millimeters) -> Profile {
       result.shortfalls,
       walked(surveys.native, result.native, max_step),
       walked(surveys.off, result.off, max_step),
+      halfway,
     )
   }
 
@@ -215,12 +217,12 @@ pub fn Profile.new(surveys: Surveys, max_step: Millimeters) -> Profile {
   proof moving_passes_no_post(on, surveys.on, posts, on_alignment, surveys.off.markers)
   prove rules.passes_no_post(off, surveys.off, posts)
   pairs = shortfall.pair_up(off, native)
-  shortfalls = shortfall.shortfalls(pairs)
+  shortfalls = shortfall.shortfalls(pairs, halfway)
   prove shortfall.is_rising(pairs)
   spec native_walk = walked(surveys.native, native, max_step)
   spec off_walk = walked(surveys.off, off, max_step)
   proof pairs_follow_walks(pairs, surveys, native, off, max_step)
-  proof shading_follows_walks(pairs, native_walk, off_walk)
+  proof shading_follows_walks(pairs, native_walk, off_walk, halfway)
   prove every pair in pairs {
     (pair.native is some(point) and point.potential - pair.off.potential < 100)
       == any found in shortfalls { found.stretch.from <= pair.off.at <= found.stretch.to }

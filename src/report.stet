@@ -103,8 +103,8 @@ pub spec fn reports_lone_markers(lines: [Text], surveys: Surveys) -> Bool {
   }
 }
 
-pub proof fn lone_markers_are_reported(surveys: Surveys, max_step: Millimeters) {
-  claim if Profile(surveys, max_step) returns profile and warnings(profile) returns lines {
+pub proof fn lone_markers_are_reported(surveys: Surveys, max_step: Millimeters, halfway: Bool) {
+  claim if Profile(surveys, max_step, halfway) returns profile and warnings(profile) returns lines {
     reports_lone_markers(lines, surveys)
   }
 }

@@ -101,12 +101,12 @@ pub spec fn passes_no_post(trace: Trace, survey: Survey, posts: [Post]) -> Bool 
   }
 }
 
-pub spec fn is_right_shading(shaded: [Shortfall], native: Walk, off: Walk) -> Bool {
+pub spec fn is_right_shading(shaded: [Shortfall], native: Walk, off: Walk, halfway: Bool) -> Bool {
   shade_short_readings(shaded, native, off)
     and are_maximal(shaded, native, off)
     and are_apart(shaded)
     and every found in shaded {
-      ends_at_readings(found.stretch, off)
+      has_right_ends(found.stretch, native, off, halfway)
         and avoids_gaps(found.stretch, native)
         and avoids_gaps(found.stretch, off)
         and gives_worst_shift(found, native, off)
@@ -124,10 +124,33 @@ pub spec fn have_gap_before(i: Int, native: Walk, off: Walk) -> Bool {
     and (off.has_gap_before(i) or native.enters_gap(off.readings[i - 1].at, off.readings[i].at))
 }
 
-pub spec fn ends_at_readings(stretch: Stretch, off: Walk) -> Bool {
-  stretch.from <= stretch.to
-    and (any reading in off.readings { reading.at == stretch.from })
-    and (any reading in off.readings { reading.at == stretch.to })
+// Two neighboring off readings both have a native potential, and no gap is between them.
+pub spec fn is_known_step(i: Int, native: Walk, off: Walk) -> Bool {
+  0 < i < off.size()
+    and native.covers(off.readings[i - 1].at)
+    and native.covers(off.readings[i].at)
+    and not have_gap_before(i, native, off)
+}
+
+// Each end is at the stretch's outermost reading. With `halfway`, if the step beyond that is known,
+// it's in the middle of the step, or half a millimeter nearer to the stretch.
+pub spec fn has_right_ends(stretch: Stretch, native: Walk, off: Walk, halfway: Bool) -> Bool {
+  (any i, first in off.readings {
+    stretch.from <= first.at <= stretch.to
+      and if halfway and is_known_step(i, native, off) {
+        0 <= 2 * stretch.from - off.readings[i - 1].at - first.at <= 1
+      } else {
+        stretch.from == first.at
+      }
+  })
+    and any i, last in off.readings {
+      stretch.from <= last.at <= stretch.to
+        and if halfway and is_known_step(i + 1, native, off) {
+          0 <= last.at + off.readings[i + 1].at - 2 * stretch.to <= 1
+        } else {
+          stretch.to == last.at
+        }
+    }
 }
 
 // A reading is inside a shaded stretch exactly when its shift is under 100 mV.

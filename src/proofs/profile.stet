@@ -90,17 +90,17 @@ spec fn last_up_to(pairs: [Pair], at: Int) -> Int {
   (pairs.find_where(pair => pair.off.at > at) else pairs.size) - 1
 }
 
-proof fn shading_follows_walks(pairs: [Pair], native: Walk, off: Walk) {
+proof fn shading_follows_walks(pairs: [Pair], native: Walk, off: Walk, halfway: Bool) {
   require are_paired(pairs, native, off), pairs.size <= 1 << 48
-  claim if shortfall.shortfalls(pairs) returns shaded {
-    rules.is_right_shading(shaded, native, off)
+  claim if shortfall.shortfalls(pairs, halfway) returns shaded {
+    rules.is_right_shading(shaded, native, off, halfway)
   }
 
-  if shortfall.shortfalls(pairs) returns shaded {
+  if shortfall.shortfalls(pairs, halfway) returns shaded {
     shifts_follow_walks(pairs, native, off, 100)
     prove rules.shade_short_readings(shaded, native, off)
     prove rules.are_maximal(shaded, native, off)
-    prove every found in shaded { rules.ends_at_readings(found.stretch, off) }
+    prove every found in shaded { rules.has_right_ends(found.stretch, native, off, halfway) }
     prove every found in shaded { rules.gives_worst_shift(found, native, off) } by {
       shifts_follow_walks(pairs, native, off, found.least_shift)
       shifts_follow_walks(pairs, native, off, found.least_shift + 1)
