@@ -87,12 +87,12 @@ fn model_rows(profile: Profile, off: Survey) -> List<Row> {
 
 test "the rows match a plain model" (places: Places) {
   surveys = surveys_of(places)
-  profile = Profile(surveys, max_step)
+  profile = Profile(surveys, max_step, halfway: each(false, true))
   expect Listing(profile).rows == model_rows(profile, surveys.off)
 }
 
 test "the list has the picture's stretches, and its totals are their sums" (places: Places) {
-  profile = Profile(surveys_of(places), max_step)
+  profile = Profile(surveys_of(places), max_step, halfway: each(false, true))
   (listing, chart) = (Listing(profile), Chart(picture.draw(profile, 1100)))
   var titles = List<Text>(), short = 0, unknown = 0
   for row in listing.rows {
@@ -114,4 +114,47 @@ test "the list has the picture's stretches, and its totals are their sums" (plac
   expect (listing.total_short, listing.total_unknown) == (short, unknown)
   expect short + unknown <= listing.whole_line.to - listing.whole_line.from
   expect listing.caution == chart.caution()
+}
+
+// Goes a millimeter at a time, as long as that's no further than halfway and isn't hatched.
+fn model_halfway(end: Int, neighbor: Reading?, hatched: [Stretch]) -> Int {
+  next = neighbor?.at else return end
+  var at = end
+  loop {
+    ahead = at + (next - end).sign()
+    if (ahead - end).abs() > (next - ahead).abs() { return at }
+    if hatched.any(unknown => unknown.from <= min(at, ahead) and max(at, ahead) <= unknown.to) {
+      return at
+    }
+
+    at = ahead
+  }
+}
+
+test "halfway ends match a plain model, and nothing else in the profile changes" (places: Places) {
+  (surveys, gap) = (surveys_of(places), each(max_step, 9))
+  var expected = Profile(surveys, gap)
+  for edit found in expected.shortfalls {
+    (from, to) = (found.stretch.from, found.stretch.to)
+    before = surveys.off.readings.last_where(reading => reading.at < from)
+    after = surveys.off.readings.first_where(reading => reading.at > to)
+    found.stretch.from = model_halfway(from, before, expected.unknown)
+    found.stretch.to = model_halfway(to, after, expected.unknown)
+  }
+
+  expect Profile(surveys, gap, halfway: true) == expected
+}
+
+fn places_to_dig(profile: Profile) -> List<(Worst, Location)> {
+  Listing(profile).rows.filter_map(row => {
+    :short(_, worst) = row.status else return none
+    (worst, row.location)
+  })
+}
+
+test "halfway ends change no place to dig, and no warning" (places: Places) {
+  (surveys, gap) = (surveys_of(places), each(max_step, 9))
+  (plain, halfway) = (Profile(surveys, gap), Profile(surveys, gap, halfway: true))
+  expect places_to_dig(halfway) == places_to_dig(plain)
+  expect report.warnings(halfway) == report.warnings(plain)
 }

@@ -361,8 +361,8 @@ fn expect_whole_labels(chart: Chart) {
   }
 }
 
-fn expect_true_picture(surveys: Surveys, max_step: Int, width: Width) {
-  profile = Profile(surveys, max_step) catch _ { panic("the surveys can be aligned") }
+fn expect_true_picture(surveys: Surveys, max_step: Int, width: Width, halfway: Bool = false) {
+  profile = Profile(surveys, max_step, halfway) catch _ { panic("the surveys can be aligned") }
   chart = Chart(draw(profile, width))
   expect_scales(chart)
   expect_layers(chart)
@@ -418,7 +418,7 @@ test "everything is drawn where the labeled scales say" (
     return
   }
 
-  expect_true_picture(surveys, 3 * unit, width)
+  expect_true_picture(surveys, 3 * unit, width, halfway: each(false, true))
 }
 
 type NameSize = Int where 1 <= it <= 40
@@ -482,5 +482,5 @@ test "interpolating between the largest numbers doesn't overflow" {
   surveys = Surveys { native, on: off, off }
   expect Profile(surveys, Int.max_value()).shortfalls.map(found => found.least_shift)
     == [-2_000_000_000]
-  expect_true_picture(surveys, Int.max_value(), 1100)
+  expect_true_picture(surveys, Int.max_value(), 1100, halfway: each(false, true))
 }

@@ -22,6 +22,12 @@ expect_count 1 'Short from 1590 to' saved.svg
 expect_count 11 'class=.marker' saved.svg
 expect_count 0 'Check the surveys' saved.svg
 
+# With --halfway, the stretches on either side of the road still stop at it.
+draw --halfway > halfway.svg 2> halfway.warnings
+cmp warnings halfway.warnings
+expect_count 1 'Short from .*[13579] to 1560 m' halfway.svg
+expect_count 1 'Short from 1590 to .*[13579] m' halfway.svg
+
 # Without its minus signs, the native survey would clear the whole line.
 tr -d - < native.csv > unsigned.csv
 "$PROGRAM" --native unsigned.csv --on on.csv --off off.csv > unsigned.svg 2> warnings
@@ -90,6 +96,13 @@ done
 
 expect_count 1 '^short,1011,199980,199980,0,199980,1,-600,-601,-900,M99990,0$' many-2.csv
 expect_count 1 '^short,1011,199980,199980,0,199980,1,-600,-601,-900,M0,199980$' many-0.csv
+
+# With --halfway, each is 1 m long, but for the first and the last. Where the crew digs is the same.
+timeout 60 "$PROGRAM" --native native.csv --on on.csv --off off.csv --list --width 1000000 \
+  --halfway --out many.svg > halfway.csv 2> /dev/null
+expect_count 1 '^total short,,,,99999,' halfway.csv
+cut -d, -f1,6- many-0.csv > spots.csv
+cut -d, -f1,6- halfway.csv | cmp - spots.csv
 
 # A list that can't be printed exits with 3, whether the disk is full or the reader has gone.
 status=0
