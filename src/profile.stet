@@ -191,6 +191,9 @@ pub fn Profile.new(surveys: Surveys, max_step: Millimeters, halfway: Bool = fals
     )
   }
 
+  // No meter is counted both as short and as unknown.
+  claim if succeeds { rules.shade_no_hatching(result.shortfalls, result.unknown) }
+
   // Each kind of doubt is found exactly when its rule is met.
   claim if succeeds { rules.are_missing_signs(result.doubts.signs, surveys) }
   claim if succeeds {

@@ -299,6 +299,15 @@ pub spec fn spares_known_readings(stretch: Stretch, native: Walk, off: Walk) -> 
   }
 }
 
+// A shaded stretch and a hatched one share an end at most.
+pub spec fn shade_no_hatching(shaded: [Shortfall], hatched: [Stretch]) -> Bool {
+  every found in shaded {
+    every stretch in hatched {
+      found.stretch.to <= stretch.from or stretch.to <= found.stretch.from
+    }
+  }
+}
+
 // Just the surveys with more than half of their readings above 0 mV are listed, in this order.
 pub spec fn are_missing_signs(signs: [MissingSigns], surveys: Surveys) -> Bool {
   opaque
