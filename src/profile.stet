@@ -202,6 +202,16 @@ pub fn Profile.new(surveys: Surveys, max_step: Millimeters, halfway: Bool = fals
 
   claim if succeeds { rules.are_all_distorted_spans(result.doubts.spans, surveys) }
 
+  // `halfway` has no say in the traces, which lets `halfway_keeps_each_stretch` compare two runs.
+  claim if succeeds { are_traces_of(result, surveys, max_step) }
+  claim if succeeds {
+    pairs = shortfall.pair_up(result.off, result.native)
+    shortfall.pair_up(result.off, result.native) returns _
+      and shortfall.is_rising(pairs)
+      and shortfall.shortfalls(pairs, halfway) returns _
+      and result.shortfalls == shortfall.shortfalls(pairs, halfway)
+  }
+
   on_alignment = surveys.align(:on, surveys.on.markers, surveys.off.markers)
   current_markers = merge(surveys.on.markers, on_alignment, surveys.off.markers)
   spec current = current_markers
@@ -248,4 +258,20 @@ pub fn Profile.new(surveys: Surveys, max_step: Millimeters, halfway: Bool = fals
   proof doubt.finds_swap(surveys.on, on, surveys.off, max_step)
   proof doubt.finds_all_distorted_spans(surveys, current, native_alignment, on_alignment)
   Profile { native, on, off, posts, extent, shortfalls, unknown, doubts }
+}
+
+// There are just as many short stretches with `halfway`, and each keeps its worst reading.
+pub proof fn halfway_keeps_each_stretch(surveys: Surveys, max_step: Millimeters) {
+  claim if Profile(surveys, max_step, false) returns plain
+      and Profile(surveys, max_step, true) returns extended {
+    rules.are_extended(extended.shortfalls, plain.shortfalls)
+      and extended.native == plain.native
+      and extended.on == plain.on
+      and extended.off == plain.off
+  }
+
+  if Profile(surveys, max_step, false) returns plain
+      and shortfall.pair_up(plain.off, plain.native) returns pairs {
+    shortfall.halfway_only_extends(pairs)
+  }
 }

@@ -113,6 +113,16 @@ pub spec fn is_right_shading(shaded: [Shortfall], native: Walk, off: Walk, halfw
     }
 }
 
+// There are just as many stretches. Each takes in its plain one, and has the same worst reading.
+pub spec fn are_extended(extended: [Shortfall], plain: [Shortfall]) -> Bool {
+  extended.size == plain.size and every i, found in extended {
+    found.stretch.from <= plain[i].stretch.from
+      and plain[i].stretch.to <= found.stretch.to
+      and found.least_shift == plain[i].least_shift
+      and found.worst == plain[i].worst
+  }
+}
+
 // The reading's shift is known, and is under this many millivolts.
 pub spec fn shifts_under(reading: Reading, millivolts: Int, native: Walk) -> Bool {
   native.is_under(reading.at, reading.potential + millivolts)

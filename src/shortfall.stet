@@ -1,5 +1,6 @@
 // Compares the off potentials with the native ones, and finds the stretches that fall short.
 import ./listing_rules
+import ./rules
 import ./survey { Reading }
 import ./trace { Point, Trace }
 import ./units { Millimeters, Millivolts }
@@ -201,6 +202,13 @@ pub fn shortfalls(pairs: [Pair], halfway: Bool = false) -> List<Shortfall> {
   }
 
   short_runs(pairs).map(run => run.shortfall(pairs, halfway))
+}
+
+pub proof fn halfway_only_extends(pairs: [Pair]) {
+  require is_rising(pairs)
+  claim if shortfalls(pairs, false) returns plain and shortfalls(pairs, true) returns extended {
+    rules.are_extended(extended, plain)
+  }
 }
 
 pub spec fn has_due_ends(stretch: Stretch, pairs: [Pair], halfway: Bool) -> Bool {

@@ -219,3 +219,18 @@ proof fn moving_passes_no_post(
     alignment.placing_keeps_order(by, markers, fixed, markers[a.name], a.at, markers[b.name], b.at)
   }
 }
+
+// This repeats the code, so it only shows that the traces depend on nothing else. It's
+// `rules.is_aligned` that says they're right.
+spec fn are_traces_of(profile: Profile, surveys: Surveys, max_step: Millimeters) -> Bool {
+  opaque
+  surveys.align(:on, surveys.on.markers, surveys.off.markers) returns on_alignment
+    and surveys.align(
+      :native,
+      surveys.native.markers,
+      merge(surveys.on.markers, on_alignment, surveys.off.markers),
+    ) returns native_alignment
+    and profile.native == Trace(surveys.native, max_step).aligned(native_alignment)
+    and profile.on == Trace(surveys.on, max_step).aligned(on_alignment)
+    and profile.off == Trace(surveys.off, max_step)
+}
