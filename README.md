@@ -10,7 +10,7 @@ This builds the program, makes up three surveys and draws them:
     sh ../examples/make-surveys.sh
     ./main --native native.csv --on on.csv --off off.csv --out profile.svg
 
-Without `--out`, it prints the SVG. `--list` prints a CSV list in place of the picture, which is still saved if there's an `--out`. `--gap METERS` says how far apart two readings may be before there's a gap between them (10 by default), and `--width PIXELS` gives a long line more room (1400 by default).
+Without `--out`, it prints the SVG. `--list` prints a CSV list in place of the picture, which is still saved if there's an `--out`. `--gap METERS` says how far apart two readings may be before there's a gap between them (10 by default), and `--width PIXELS` gives a long line more room (1400 by default). `--halfway` lets each short stretch reach halfway to the next off reading, as explained below.
 
 Each survey is a CSV file like this, in UTF-8. A row has a reading, a marker or both, and rows may come in any order. Potentials are whole millivolts, with their sign.
 
@@ -52,7 +52,7 @@ Here the place to dig is 10 m past marker A, and the shift is unknown for 20 m, 
 | `status` | `short` for a shaded stretch, and `unknown` for a hatched one |
 | `rank` | 1 for the lowest `shift_mv`. Ties go to the longer stretch, then to the lower chainage |
 | `from_m`, `to_m` | the stretch's ends |
-| `length_m` | `to_m` less `from_m`, so a stretch of one reading has length 0 |
+| `length_m` | `to_m` less `from_m`, so without `--halfway` a stretch of one reading has length 0 |
 | `worst_m` | the stretch's first off reading whose rounded shift is `shift_mv` |
 | `shift_mv` | the stretch's least shift, rounded down |
 | `native_mv`, `off_mv`, `on_mv` | the potentials at `worst_m`. Native and on come from the aligned traces, rounded down. `on_mv` is blank in a gap of the on survey, or beyond its ends |
@@ -61,12 +61,21 @@ Here the place to dig is 10 m past marker A, and the shift is unknown for 20 m, 
 
 The last three rows are always there. The totals add up the rows' lengths, and the whole line goes from the first reading or marker of any survey to the last. If the picture has a "Check the surveys" line, those words are in a row just under the header.
 
-**Short pipe may reach past a row's ends,** since the shift is judged only at off readings. It may go on as far as the next reading on either side, so the lengths and their total can understate it.
+**Short pipe may reach past a row's ends,** since the shift is judged only at off readings. It may go on as far as the next reading on either side, so the lengths and their total can understate it. `--halfway` adds about half of that pipe, which is an estimate and may be too much or too little.
 
 Marker names are written as they are. A spreadsheet may turn one such as `007` into a number, or run one that starts with `=` as a formula, so import that column as text.
 
+## Reaching halfway
+A short stretch normally ends at its outermost short readings, so one bad reading counts as 0 m of pipe. With `--halfway`, it starts halfway between its first reading and the off reading before, and ends halfway between its last and the one after. If off readings are at 0, 4 and 10 m, and only the one at 4 m is short, the stretch is from 2 to 7 m.
+
+- Only off readings count as neighbors, and an end with none beyond it stays where it is.
+- **An end also stays if the pipe between it and that neighbor is hatched,** because the off or the native survey has a gap there, or the neighbor has no native potential. That pipe is already in `total unknown`.
+- A halfway point that isn't a whole millimeter is rounded toward the stretch.
+
+The new ends are used in the shading, tabs, tooltips and summary, and in the list's `from_m`, `to_m`, `length_m` and `total short`. Ties in rank go by the new lengths, so ranks may change. The number of stretches, each one's worst reading and place to dig, the hatching and the warnings stay the same.
+
 ## What's proved
-The proofs start from the three surveys as they were read, and stop at the profile that's handed to the drawing code and the list that's handed to the CSV writer. They hold for every run that gets that far, and take the files at their word, even where there's a warning. Most are claims on `Profile.new` in src/profile.stet, whose terms are in src/rules.stet. The list's are in src/listing.stet and src/listing_rules.stet.
+The proofs start from the three surveys as they were read, and stop at the profile that's handed to the drawing code and the list that's handed to the CSV writer. They hold for every run that gets that far, with or without `--halfway`, and take the files at their word, even where there's a warning. Most are claims on `Profile.new` in src/profile.stet, whose terms are in src/rules.stet. The list's are in src/listing.stet and src/listing_rules.stet.
 
 **Alignment**
 - A marker that two aligned surveys share has its tick exactly at the current survey's chainage, and so does any reading taken at that post. That goes for native against this year's, and for on against off. The off survey never moves.
@@ -80,8 +89,10 @@ The proofs start from the three surveys as they were read, and stop at the profi
 **Shading**
 - An off reading is inside a shaded stretch exactly when its shift from the aligned native trace is under 100 mV, judged with no rounding of the native potential. The shift isn't judged between off readings.
 - Two neighboring readings share a stretch exactly when both are short and neither the off nor the native survey has a gap between them. Stretches never overlap.
-- A stretch begins and ends at short readings, and no part of it is in a gap of either of those surveys.
+- Without `--halfway`, a stretch begins and ends at short readings. With it, each end is halfway to the next off reading, rounded toward the stretch, unless there's none or the pipe between them is hatched. Then it's at the short reading.
+- No part of a stretch is in a gap of either of those surveys, and it shares at most an end with a hatched one.
 - A stretch's least shift is that of its worst reading, rounded down.
+- Runs with and without `--halfway` have the same traces and just as many stretches, each with the same worst reading and least shift. The list's rules below hold for both, but comparing the two lists is only tested.
 
 **Hatching**
 - Between the first and last off readings, every spot that the off or the native survey missed is hatched.
@@ -103,7 +114,7 @@ The proofs start from the three surveys as they were read, and stop at the profi
 - The list has the same "Check the surveys" words that are made for the picture.
 
 **The command**
-- Each survey is the one loaded for its own option, the gap is `--gap`, and the profile that's drawn, listed and warned of is the one that these rules are about.
+- Each survey is the one loaded for its own option, the gap is `--gap`, the ends are as `--halfway` asks, and the profile that's drawn, listed and warned of is the one that these rules are about.
 - For each marker that's in only one survey, there's a warning that names it and that survey. As many lines are logged as there are warnings, before any picture or list is printed or saved. That each line carries its warning is only tested.
 - With `--out`, a list is printed only after the picture has been saved.
 
@@ -114,7 +125,7 @@ The proofs start from the three surveys as they were read, and stop at the profi
 - **The rest of the reports:** the chainage that they give, the warnings about unknown pipe and about markers that only the on and off surveys share, the wording of the three kinds of warning, the summary, the error messages and the exit codes. On generated markers, a refusal's whole message is compared with the true reasons, including which places are estimates.
 - **Saving.** `--out` is tried with kills, power cuts and disk faults in a simulation, and with links to a survey on a real disk. Names that can't be looked up are tried as `--out` and as each survey.
 
-On generated surveys, the shading and the list's rows are also compared with plain models, and the rows with the picture's bands.
+On generated surveys, the shading, the halfway ends and the list's rows are also compared with plain models, and the rows with the picture's bands. Runs with and without `--halfway` are checked to have the same potentials, markers, offsets, hatching and warnings.
 
 ## What's checked at run time
 Overflow, indexes, and that a survey's readings are in rising order. A failed check stops the program with exit code 101 and no picture or list, though with `--list` the picture may have been saved already. It isn't proved that none can fail. The input's ranges are meant to keep overflow out of reach, and the largest numbers that they allow are tested.
