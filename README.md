@@ -75,16 +75,18 @@ A short stretch normally ends at its outermost short readings, so one bad readin
 The new ends are used in the shading, tabs, tooltips and summary, and in the list's `from_m`, `to_m`, `length_m` and `total short`. Ties in rank go by the new lengths, so ranks may change. The number of stretches, each one's worst reading and place to dig, the hatching and the warnings stay the same.
 
 ## What's proved
-The proofs start from the three surveys as they were read, and stop at the profile that's handed to the drawing code and the list that's handed to the CSV writer. They hold for every run that gets that far, with or without `--halfway`, and take the files at their word, even where there's a warning. Most are claims on `Profile.new` in src/profile.stet, whose terms are in src/rules.stet. The list's are in src/listing.stet and src/listing_rules.stet.
+The proofs cover what's worked out from the three surveys, with or without `--halfway`. Reading the files, drawing the picture, writing the CSV and putting names and numbers into most messages are only tested. The proofs take the surveys at their word, even where there's a warning, and don't promise that a run finishes.
+
+Most are claims on `Profile.new` in src/profile.stet, whose terms are in src/rules.stet. The list's are in src/listing.stet and src/listing_rules.stet.
 
 **Alignment**
 - A marker that two aligned surveys share has its tick exactly at the current survey's chainage, and so does any reading taken at that post. That goes for native against this year's, and for on against off. The off survey never moves.
 - Every other reading and marker is stretched in proportion between the shared markers on either side, to the nearest millimeter, or slides with the outermost one. So a marker in only one survey moves nothing.
 - Chainage never decreases, and no reading or marker passes a marker of its own survey.
 - Each trace has all of its survey's readings with their potentials unchanged, and is broken exactly where two were more than `--gap` apart as walked.
-- Every marker is listed once, with the surveys that have it.
+- Every marker has one place on the profile, with a true record of which surveys have it.
 - Alignment is refused only if two surveys share no marker, or two shared markers contradict each other. A marker that the on survey has and the off one lacks is judged by its estimated place.
-- The reason that aligning two sets of markers gives for a refusal is true of them: none is shared, or the two that it names are in a different order, or are at one spot in one and apart in the other.
+- The reason that's found for a refusal is true: no marker is shared, two are in a different order, or two are at one spot in one survey and apart in the other. That the message gives this reason and names the right survey is only tested.
 
 **Shading**
 - An off reading is inside a shaded stretch exactly when its shift from the aligned native trace is under 100 mV, judged with no rounding of the native potential. The shift isn't judged between off readings.
@@ -95,34 +97,34 @@ The proofs start from the three surveys as they were read, and stop at the profi
 - Runs with and without `--halfway` have the same traces and just as many stretches, each with the same worst reading and least shift. The list's rules below hold for both, but comparing the two lists is only tested.
 
 **Hatching**
-- Between the first and last off readings, every spot that the off or the native survey missed is hatched.
+- Between the first and last off readings, every spot in a gap of the off or the native survey, or beyond the native survey's ends, is hatched.
 - If any reading or marker is more than `--gap` beyond an end of the off readings, all the pipe beyond that end is hatched. A shorter overhang isn't.
 - The pipe between two neighboring off readings is hatched only if one of them has no native potential, or a gap is between them. Hatching begins and ends at off readings or at the ends of the line.
 
 **Surveys that can't be right**
-- Each of the three kinds is found exactly when its rule above is met, with the right counts, markers and chainages. The on potential is judged with no rounding, and never in a gap or beyond the ends.
-- Each finding has one warning. These come last, in the order of the table, with native before on before off, and markers in order of chainage.
-- The words for the picture's red line name just the kinds that were found, and there are none if nothing was. Drawing them is only tested.
+- Each of the three kinds is found exactly when its rule above is met. The on potential is judged with no rounding, and never in a gap or beyond the ends.
+- Each finding has the right counts, markers and chainages, and gets one warning. These come last, in the order of the table, with native before on before off, and markers in order of chainage.
+- The words for the picture's red line name just the kinds that were found, and there are none if nothing was.
 - The rules for alignment, refusal, shading and hatching hold whether or not anything is found.
 
 **The list**
 - It has one short row for each shaded stretch, one unknown row for each hatched one, and no others, in order of their starts and then of their ends. The totals are the sums of those rows' lengths, and the whole line goes from the first reading or marker to the last.
-- A short row's offset from its marker lands exactly on an off reading in that stretch. That reading has the listed shift, none there has a lower one, and none before it has as low a one once rounded.
+- A short row's offset from its marker lands exactly on an off reading in that stretch. That reading has the listed shift, which is the stretch's lowest. If several have it once they're rounded down, it's the first.
 - The three potentials are those at that reading, with native and on rounded down. The on potential is missing exactly where the on survey has a gap or has ended.
 - A row's marker is the off survey's nearest, with ties settled as above, and the offset is exact.
 - The ranks go from 1 to the number of short stretches, in the order given above, and no two rows share one.
 - The list has the same "Check the surveys" words that are made for the picture.
 
 **The command**
-- Each survey is the one loaded for its own option, the gap is `--gap`, the ends are as `--halfway` asks, and the profile that's drawn, listed and warned of is the one that these rules are about.
+- The three surveys are never mixed up, and `--gap` and `--halfway` are used as given. The picture, the list and the warnings all come from the one profile that these rules are about.
 - For each marker that's in only one survey, there's a warning that names it and that survey. As many lines are logged as there are warnings, before any picture or list is printed or saved. That each line carries its warning is only tested.
-- With `--out`, a list is printed only after the picture has been saved.
+- With `--out`, a list is printed only after the saving step has succeeded. That it saves the picture, and under that name, is only tested.
 
 ## What's only tested
 - **Reading the CSV files and the options.** Generated rows are written out and read back.
 - **All of the drawing,** which rounds to a hundredth of a pixel. Tests read whole SVG files back by their labeled scales and their legend, and check every trace, band, rank and tick, on generated surveys and on the command's own output. They work out that marker labels and the red line fit on the page, and that the red line and the ranks cover nothing. No test renders a picture, so nothing checks that text is legible or that other text doesn't overlap.
 - **Writing the list as CSV,** including `length_m` and the quoting. Generated rows are written out and read back by a CSV reader. A script lists 100,000 stretches among as many markers, and prints to a full disk and a closed pipe.
-- **The rest of the reports:** the chainage that they give, the warnings about unknown pipe and about markers that only the on and off surveys share, the wording of the three kinds of warning, the summary, the error messages and the exit codes. On generated markers, a refusal's whole message is compared with the true reasons, including which places are estimates.
+- **The rest of the reports:** the chainage that they give, the warnings about unknown pipe and about markers that only the on and off surveys share, the words and numbers in the three kinds of warning, the summary, the error messages and the exit codes. On generated markers, a refusal's whole message is compared with the true reasons, including which places are estimates.
 - **Saving.** `--out` is tried with kills, power cuts and disk faults in a simulation, and with links to a survey on a real disk. Names that can't be looked up are tried as `--out` and as each survey.
 
 On generated surveys, the shading, the halfway ends and the list's rows are also compared with plain models, and the rows with the picture's bands. Runs with and without `--halfway` are checked to have the same potentials, markers, offsets, hatching and warnings.
