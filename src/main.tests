@@ -722,3 +722,57 @@ test "--halfway doesn't reach into pipe that's hatched for lack of native readin
       ]
   })
 }
+
+fn impossible(tally: Str, first: Str) -> Text {
+  "the off survey has {tally} readings below -3000 mV, the first at {first} m: are they real?"
+}
+
+test "warns once of off readings below -3000 mV, which still count" with scenarios {
+  with_surveys(() => {
+    expect listed(
+      "0,-600,A\n10,-600,\n20,-600,B",
+      "0,-900,A\n10,-900,\n20,-900,B",
+      "20,-750,B\n15,-9999,\n10,-6200,\n5,-650,\n0,-750,A",
+    )
+      == [
+        "Check the surveys: impossible readings.,,,,,,,,,,,",
+        "short,1,5,5,0,5,50,-600,-650,-900,A,5",
+        "total short,,,,0,,,,,,,",
+        "total unknown,,,,0,,,,,,,",
+        "whole line,,0,20,20,,,,,,,",
+      ]
+    expect run_command("{surveys} -o p.svg") == warned([impossible("2 of 5", "10")])
+    expect Chart(run_command(surveys).stdout).caution() == "Check the surveys: impossible readings."
+  })
+}
+
+test "an off reading of exactly -3000 mV is possible, and so is a lower on one" with scenarios {
+  with_surveys(() => {
+    expect listed(
+      "0,-600,A\n10,-600,\n20,-600,B",
+      "0,-900,A\n10,-8000,\n20,-900,B",
+      "0,-750,A\n10,-3000,\n20,-750,B",
+    ) == ["total short,,,,0,,,,,,,", "total unknown,,,,0,,,,,,,", "whole line,,0,20,20,,,,,,,"]
+    expect run_command("{surveys} -o p.svg") == warned([])
+  })
+}
+
+test "impossible readings come last, in the warnings and in the words" with scenarios {
+  with_surveys(() => {
+    (on, off) = ("0,-900,A\n10,-900,B", "0,-750,A\n2.5,-3001,\n10,-750,B")
+    expect listed("0,600,A\n10,600,B", on, off, "--out p.svg") == [
+      `"Check the surveys: minus signs, impossible readings.",,,,,,,,,,,`,
+      "total short,,,,0,,,,,,,",
+      "total unknown,,,,0,,,,,,,",
+      "whole line,,0,10,10,,,,,,,",
+    ]
+    expect run_on("0,600,A\n30,600,B", "0,-700,A\n10,-700,B", off, "--gap 30 -o p.svg") == warned([
+      "the native survey has 2 of 2 readings above 0 mV: are its minus signs missing?",
+      swapped("3 of 3"),
+      "markers A and B are 30 m apart in the native survey and 10 m in this year's",
+      impossible("1 of 3", "2.5"),
+    ])
+    expect Chart(run_command("{surveys} --gap 30").stdout).caution()
+      == "Check the surveys: minus signs, on against off, marker distances, impossible readings."
+  })
+}
