@@ -68,3 +68,41 @@ test "a refusal gives a true reason, and says which places are estimates" (
     return
   }
 }
+
+table Level | millivolts: Int {
+  short     | -620
+  protected | -750
+  limit     | -3000
+  beyond    | -3001
+  logger    | -9999
+}
+
+// Each reading is a meter after the one before.
+fn survey_of(levels: [Level]) -> Survey {
+  Survey {
+    readings: List.filled_by(levels.size, i => Reading {
+      at: 1000 * i,
+      potential: levels[i].millivolts,
+    }),
+    markers: Map.of_pairs([("A", 0)]),
+  }
+}
+
+type Levels = List<Level> where it.size > 0
+
+test "just the off readings below -3000 mV are counted, in one last warning" (
+  native: Levels,
+  on: Levels,
+  off: Levels,
+) {
+  surveys = Surveys { native: survey_of(native), on: survey_of(on), off: survey_of(off) }
+  lines = warnings(Profile(surveys, 1000))
+  first = off.find_where(level => level is :beyond | :logger)
+  expect lines.count(line => line.contains("are they real?")) == Int(first is not none)
+
+  meters = first else return
+  count = off.count(level => level is :beyond | :logger)
+  expect lines.last()
+    == "the off survey has {count} of {off.size} readings below -3000 mV, "
+      + "the first at {meters} m: are they real?"
+}
