@@ -10,7 +10,7 @@
 4. A reading is inside a shaded stretch exactly when its shift is under 100 mV. Rounding to whole millivolts never changes which side of 100 mV it's on.
 5. Shaded stretches are as long as they can be, never overlap, and never cross a gap, even with `--halfway`.
 6. Pipe whose shift is unknown is never passed off as protected, apart from at most `--gap` beyond each end of the off readings.
-7. Each of the three warnings about surveys that can't be right (signs, on against off, marker distances) is given exactly when its rule is met, and the picture then says so too.
+7. Each of the four warnings about surveys that can't be right (signs, on against off, marker distances, impossible readings) is given exactly when its rule is met, and the picture then says so too.
 8. No warning changes the alignment, the shading, the hatching or the exit code.
 9. The list has exactly the picture's shaded and hatched stretches, each once, and the totals are their sums.
 10. A short row's offset from its marker lands exactly on an off reading in that stretch, and none there has a lower `shift_mv`.
@@ -40,10 +40,11 @@
 - With `--halfway`, each end of a shaded stretch moves halfway to the next off reading, rounded toward the stretch to a whole millimeter. It stays if there's no such reading, or if the pipe between the two is hatched. The picture, the list and the ranks all go by the new ends.
 
 **Surveys that can't be right**
-- These warnings come after the others, in the order below. Exactly half, exactly 10 m and exactly a tenth give none.
+- These warnings come after the others, in the order below. Exactly half, exactly 10 m, exactly a tenth and exactly -3000 mV give none.
 - Signs: there's a line for each survey (native, on, off) in which more than half of the readings are above 0 mV.
 - On against off: there's a line if off is at least as negative as on at more than half of the off readings where the aligned on trace has a potential. That's found as the native one is, and compared with no rounding.
 - Marker distances: there's a line for each two neighboring shared markers whose distance changes in alignment by more than 10 m, and by more than a tenth of the aligned distance. The native survey's lines come before the on survey's, each in order of chainage. Of markers at one spot, any may be named.
+- Impossible readings: there's one line if any off reading is below -3000 mV, with their count and the lowest chainage among them. They still count as readings. Native and on readings have no such limit.
 - A line under the picture's summary names just the kinds that were found. It fits at every width and covers nothing.
 
 **Ranks**

@@ -12,7 +12,7 @@ This builds the program, makes up three surveys and draws them:
 
 Without `--out`, it prints the SVG. `--list` prints a CSV list in place of the picture, which is still saved if there's an `--out`. `--gap METERS` says how far apart two readings may be before there's a gap between them (10 by default), and `--width PIXELS` gives a long line more room (1400 by default). `--halfway` lets each short stretch reach halfway to the next off reading, as explained below.
 
-Each survey is a CSV file like this, in UTF-8. A row has a reading, a marker or both, and rows may come in any order. Potentials are whole millivolts, with their sign.
+Each survey is a CSV file like this, in UTF-8. A row has a reading, a marker or both, and rows may come in any order. Potentials are whole millivolts, with their sign. **Leave a missing reading's potential blank,** since a code such as -9999 or 0 is taken for a real one.
 
     chainage_m,potential_mv,marker
     0,-612,KP 0.0
@@ -22,15 +22,16 @@ Each survey is a CSV file like this, in UTF-8. A row has a reading, a marker or 
 Markers that the native survey and this year's don't share are reported on standard error, and so is pipe whose shift is unknown. The exit code is 0 if the picture or list was made, 1 if a survey is invalid or can't be aligned, 2 for a wrong option or an unreadable file, and 3 if the picture or the list couldn't be written. No list is printed if the surveys are refused or the picture can't be saved.
 
 ## Surveys that can't be right
-An ordinary slip can clear bad pipe, so the command warns of three kinds. The picture is still made, with exit code 0, and a red line under its summary names the kinds that were found, as in "Check the surveys: minus signs, marker distances."
+An ordinary slip can clear bad pipe, so the command warns of four kinds. The picture is still made, with exit code 0, and a red line under its summary names the kinds that were found, as in "Check the surveys: minus signs, marker distances."
 
 | Kind | There's a warning if |
 |-|-|
 | minus signs | more than half of a survey's readings are above 0 mV |
 | on against off | off is at least as negative as on at more than half of the off readings where the aligned on trace has a potential |
 | marker distances | alignment changes the distance between two neighboring shared markers by more than 10 m, and also by more than a tenth of the aligned distance |
+| impossible readings | any off reading is below -3000 mV. It still counts, so that pipe may look protected |
 
-Exactly half, exactly 10 m and exactly a tenth give no warning. **A smaller slip goes unnoticed,** such as minus signs that are missing from a third of a survey, or a marker that's 25 m out where the posts are 300 m apart. So does a wrong chainage for the only marker that two surveys share, since there's no distance to compare.
+Exactly half, exactly 10 m, exactly a tenth and exactly -3000 mV give no warning. **A smaller slip goes unnoticed,** such as minus signs that are missing from a third of a survey, or a marker that's 25 m out where the posts are 300 m apart. So does a wrong chainage for the only marker that two surveys share, since there's no distance to compare.
 
 ## Reading the picture
 More negative potentials are higher up, and the off trace has to reach the dashed line. A shaded stretch goes from faint amber, for a worst shift just under 100 mV, to red, for none at all. Hatching means that the shift is unknown. Each stretch also has a tab above the plot, gray if it's unknown, which shows even where the stretch is thinner than a pixel. In a browser, point at a stretch or a marker tick for its exact chainage.
@@ -102,7 +103,7 @@ Most are claims on `Profile.new` in src/profile.stet, whose terms are in src/rul
 - The pipe between two neighboring off readings is hatched only if one of them has no native potential, or a gap is between them. Hatching begins and ends at off readings or at the ends of the line.
 
 **Surveys that can't be right**
-- Each of the three kinds is found exactly when its rule above is met. The on potential is judged with no rounding, and never in a gap or beyond the ends.
+- Each of the four kinds is found exactly when its rule above is met. The on potential is judged with no rounding, and never in a gap or beyond the ends.
 - Each finding has the right counts, markers and chainages, and gets one warning. These come last, in the order of the table, with native before on before off, and markers in order of chainage.
 - The words for the picture's red line name just the kinds that were found, and there are none if nothing was.
 - The rules for alignment, refusal, shading and hatching hold whether or not anything is found.
@@ -124,7 +125,7 @@ Most are claims on `Profile.new` in src/profile.stet, whose terms are in src/rul
 - **Reading the CSV files and the options.** Generated rows are written out and read back.
 - **All of the drawing,** which rounds to a hundredth of a pixel. Tests read whole SVG files back by their labeled scales and their legend, and check every trace, band, rank and tick, on generated surveys and on the command's own output. They work out that marker labels and the red line fit on the page, and that the red line and the ranks cover nothing. No test renders a picture, so nothing checks that text is legible or that other text doesn't overlap.
 - **Writing the list as CSV,** including `length_m` and the quoting. Generated rows are written out and read back by a CSV reader. A script lists 100,000 stretches among as many markers, and prints to a full disk and a closed pipe.
-- **The rest of the reports:** the chainage that they give, the warnings about unknown pipe and about markers that only the on and off surveys share, the words and numbers in the three kinds of warning, the summary, the error messages and the exit codes. On generated markers, a refusal's whole message is compared with the true reasons, including which places are estimates.
+- **The rest of the reports:** the chainage that they give, the warnings about unknown pipe and about markers that only the on and off surveys share, the words and numbers in the four kinds of warning, the summary, the error messages and the exit codes. On generated markers, a refusal's whole message is compared with the true reasons, including which places are estimates.
 - **Saving.** `--out` is tried with kills, power cuts and disk faults in a simulation, and with links to a survey on a real disk. Names that can't be looked up are tried as `--out` and as each survey.
 
 On generated surveys, the shading, the halfway ends and the list's rows are also compared with plain models, and the rows with the picture's bands. Runs with and without `--halfway` are checked to have the same potentials, markers, offsets, hatching and warnings.

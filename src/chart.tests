@@ -164,12 +164,17 @@ pub fn Chart.heading(self) -> List<Element> {
 // Returns the line under the title and the summary, if there is one.
 pub fn Chart.caution(self) -> Text? { @heading().get(2)?.text }
 
-// Returns the room that a level line of text takes, if each letter is as wide as the widest.
+// No lowercase letter but m and w is over 0.75 em, even in a wide font such as DejaVu Sans Bold.
+fn widest_ems(char: Char) -> F64 {
+  if char is 'a'..='l' | 'n'..='v' | 'x'..='z' | ' ' { 0.75 } else { 1.1 }
+}
+
+// Returns the most room that a level line of text takes.
 pub fn text_area(text: Element) -> Area {
   (x, y, size) = (text.number("x"), text.number("y"), text.number("font-size"))
   Area {
     left: x,
-    right: x + F64(text.text.char_count()) * size,
+    right: x + text.text.char_list().map(widest_ems).sum() * size,
     top: y - size,
     bottom: y + size / 4,
   }

@@ -6,11 +6,14 @@ import ./profile { Kind, Surveys }
 import ./rules
 import ./survey { Markers, Reading, Survey }
 import ./trace { Trace }
-import ./units { Millimeters }
+import ./units { Millimeters, Millivolts }
 import ./walk { Walk, walked }
 
 // Alignment may change the distance between two markers by this much, or by a tenth if that's more.
 const allowed_change: Millimeters = 10_000
+
+// An off reading below this is more likely a typing slip, or a logger's code for "no reading".
+pub const lowest_off: Millivolts = -3000
 
 // So many readings, out of so many.
 pub data Tally { count: Int, total: Int }
@@ -20,10 +23,14 @@ pub data MissingSigns { survey: Kind, positive: Tally }
 // The pipe between two neighboring shared markers of a survey that's aligned to another.
 pub data Span { survey: Kind, start: Tie, end: Tie }
 
+// The off readings that are below `lowest_off`, and the chainage of the first.
+pub data Impossible { readings: Tally, first: Millimeters }
+
 pub data Doubts {
   signs: List<MissingSigns>,
   swap: Tally?,  // the off readings that are at least as negative as the on trace
   spans: List<Span>,
+  impossible: Impossible?,
 }
 
 pub fn Span.walked_length(self) -> Millimeters { @end.from - @start.from }
@@ -73,4 +80,16 @@ pub fn distorted_spans(kind: Kind, alignment: Alignment) -> List<Span> {
   }
 
   spans
+}
+
+fn is_impossible(off: Reading) -> Bool { off.potential < lowest_off }
+
+pub fn impossible_readings(off: Survey) -> Impossible? {
+  claim rules.are_impossible_readings(result, off)
+
+  first = try off.readings.first_where(is_impossible)
+  Impossible {
+    readings: Tally { count: off.readings.count(is_impossible), total: off.readings.size },
+    first: first.at,
+  }
 }

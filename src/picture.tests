@@ -432,15 +432,16 @@ test "labels of any length are on the page" (first: NameSize, last: NameSize, wi
 
 test "the longest caution fits at every width, and changes only the heading" {
   width: Width = each(1100, 1400, 1_000_000)
-  (native, current) = (walk("0,600,A\n50,600,B"), walk("0,-650,A\n5,700,\n500,-750,B"))
+  (native, current) = (walk("0,600,A\n50,600,B"), walk("0,-650,A\n5,700,\n500,-9999,B"))
   surveys = Surveys { native, on: current, off: current }
   expect_true_picture(surveys, 100_000, width)
 
   profile = Profile(surveys, 100_000)
   doubted = draw(profile, width)
-  trusted = draw(Profile { ..profile, doubts: Doubts { signs: [], swap: none, spans: [] } }, width)
+  no_doubts = Doubts { signs: [], swap: none, spans: [], impossible: none }
+  trusted = draw(Profile { ..profile, doubts: no_doubts }, width)
   expect Chart(doubted).caution()
-    == "Check the surveys: minus signs, on against off, marker distances."
+    == "Check the surveys: minus signs, on against off, marker distances, impossible readings."
   expect Chart(trusted).heading().map(line => line.get("y")) == ["34", "56"]
   expect doubted.lines()[..3] + doubted.lines()[6..] == trusted.lines()[..3] + trusted.lines()[5..]
 }

@@ -201,6 +201,9 @@ pub fn Profile.new(surveys: Surveys, max_step: Millimeters, halfway: Bool = fals
   }
 
   claim if succeeds { rules.are_all_distorted_spans(result.doubts.spans, surveys) }
+  claim if succeeds {
+    rules.are_impossible_readings(result.doubts.impossible, surveys.off)
+  }
 
   // `halfway` has no say in the traces, which lets `halfway_keeps_each_stretch` compare two runs.
   claim if succeeds { are_traces_of(result, surveys, max_step) }
@@ -252,6 +255,7 @@ pub fn Profile.new(surveys: Surveys, max_step: Millimeters, halfway: Bool = fals
     swap: doubt.swap(on, surveys.off),
     spans: doubt.distorted_spans(:native, native_alignment)
       + doubt.distorted_spans(:on, on_alignment),
+    impossible: doubt.impossible_readings(surveys.off),
   }
 
   proof doubt.finds_missing_signs(surveys)

@@ -1,5 +1,5 @@
 // The words for what the engineer should know about the surveys.
-import ./doubt { Doubts, MissingSigns, Span, Tally }
+import ./doubt { Doubts, Impossible, MissingSigns, Span, Tally, lowest_off }
 import ./profile { Kind, Misaligned, Post, Profile, Surveys }
 import ./rules
 import ./shortfall { Stretch, by_rank, required_shift }
@@ -61,17 +61,25 @@ fn describe_span(span: Span) -> Text {
     + "and {in_meters(span.aligned_length())} m in {aligned_to(span.survey)}"
 }
 
+fn describe_impossible(impossible: Impossible) -> Text {
+  "the off survey has {describe_tally(impossible.readings)} below {lowest_off} mV, "
+    + "the first at {in_meters(impossible.first)} m: are they real?"
+}
+
 fn describe_doubts(doubts: Doubts) -> List<Text> {
-  claim result.size == doubts.signs.size + Int(doubts.swap is not none) + doubts.spans.size
+  spec first_span = doubts.signs.size + Int(doubts.swap is not none)
+
+  claim result.size == first_span + doubts.spans.size + Int(doubts.impossible is not none)
   claim every i, signs in doubts.signs { result[i] == describe_signs(signs) }
   claim if doubts.swap is some(swap) { result[doubts.signs.size] == describe_swap(swap) }
-  claim every i, span in doubts.spans {
-    result[result.size - doubts.spans.size + i] == describe_span(span)
-  }
+  claim every i, span in doubts.spans { result[first_span + i] == describe_span(span) }
+  claim if doubts.impossible is some(found) { result.last() == describe_impossible(found) }
 
   var lines = doubts.signs.map(describe_signs)
   if doubts.swap is some(swap) { lines.push(describe_swap(swap)) }
-  lines + doubts.spans.map(describe_span)
+  lines.append(doubts.spans.map(describe_span))
+  if doubts.impossible is some(found) { lines.push(describe_impossible(found)) }
+  lines
 }
 
 pub fn warnings(profile: Profile) -> List<Text> {
@@ -135,12 +143,14 @@ pub fn caution(doubts: Doubts) -> Text? {
     line.contains("minus signs") == (doubts.signs.size > 0)
       and line.contains("on against off") == (doubts.swap is not none)
       and line.contains("marker distances") == (doubts.spans.size > 0)
+      and line.contains("impossible readings") == (doubts.impossible is not none)
   }
 
   var kinds = List<Text>()
   if not doubts.signs.is_empty() { kinds.push("minus signs") }
   if doubts.swap is not none { kinds.push("on against off") }
   if not doubts.spans.is_empty() { kinds.push("marker distances") }
+  if doubts.impossible is not none { kinds.push("impossible readings") }
   if kinds.is_empty() { return none }
 
   "Check the surveys: {kinds.join(", ")}."

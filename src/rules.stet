@@ -1,7 +1,7 @@
 // What `Profile.new` claims of the profile. These speak only of the surveys as they were walked
 // and of what's drawn, and call none of the code that they judge.
 import ./alignment { Tie, are_neighbors, cannot_align, is_placed }
-import ./doubt { MissingSigns, Span, Tally }
+import ./doubt { Impossible, MissingSigns, Span, Tally }
 import ./profile { Kind, Post, Profile, Surveys }
 import ./shortfall { Shortfall, Stretch }
 import ./survey { Markers, Reading, Survey }
@@ -406,4 +406,16 @@ spec fn is_shared_marker(tie: Tie, moving: Markers, fixed: Markers) -> Bool {
 pub spec fn changes_too_much(walked: Int, aligned: Int) -> Bool {
   change = max(walked, aligned) - min(walked, aligned)
   change > 10 * 1000 and 10 * change > aligned
+}
+
+// Every off reading below -3000 mV is counted, and the first is the lowest in chainage.
+pub spec fn are_impossible_readings(impossible: Impossible?, off: Survey) -> Bool {
+  opaque
+  match impossible {
+    some(found) => found.readings.count == off.readings.count(reading => reading.potential < -3000)
+      and found.readings.total == off.readings.size
+      and (any reading in off.readings { reading.potential < -3000 and reading.at == found.first })
+      and every reading in off.readings { reading.potential >= -3000 or found.first <= reading.at }
+    none => every reading in off.readings { reading.potential >= -3000 }
+  }
 }
