@@ -776,3 +776,41 @@ test "impossible readings come last, in the warnings and in the words" with scen
       == "Check the surveys: minus signs, on against off, marker distances, impossible readings."
   })
 }
+
+const noted_header = "chainage_m,potential_mv,marker,note\n"
+
+test "refuses a survey whose ditto marks would swallow readings" with scenarios {
+  with_surveys(() => {
+    rows = "0,-750,A,\n2,-750,,clay\n4,-750,,\"\n6,-620,,\n8,-620,,\"\n10,-750,B,\n"
+    write_file("off.csv", "{noted_header}{rows}")
+    expect run_command("{surveys} --list")
+      == refused("off.csv: line 4: a quoted cell runs over other rows")
+
+    write_file(
+      "native.csv",
+      "note,chainage_m,potential_mv,marker\r\nclay,0,-600,A\r\n\",4,-700,\r\n\",6,-600,\r\n"
+        + ",10,-600,B\r\n",
+    )
+    expect run_command("{surveys} --list")
+      == refused("native.csv: line 3: a quoted cell runs over other rows")
+  })
+}
+
+test "a note may have many commas on one line, or a few on several" with scenarios {
+  with_surveys(() => {
+    write_file("on.csv", "{header}0,-900,A\n10,-900,B\n")
+    write_file(
+      "off.csv",
+      "{noted_header}0,-750,A,\n4,-750,,\"clay, wet,\nby the ditch\"\n"
+        + "6,-620,,\"rock, dry, steep, fenced\"\n8,-620,,\n10,-750,B,\n",
+    )
+    result = run_command("{surveys} --list")
+    expect result.exit_code == 0 and result.stderr == ""
+    expect result.stdout.lines()[1..] == [
+      "short,1,6,8,2,6,20,-600,-620,-900,B,-4",
+      "total short,,,,2,,,,,,,",
+      "total unknown,,,,0,,,,,,,",
+      "whole line,,0,10,10,,,,,,,",
+    ]
+  })
+}
