@@ -123,3 +123,62 @@ test "a damaged file is read or refused, without a panic" (position: u16, new_by
   if new_byte is some(byte) { input[index] = byte } else { input.truncate(index) }
   _ = refusal(input.utf8_lossy())
 }
+
+// A file typed by hand, with three note columns. Any cell of a row may be a ditto mark.
+type Dittos = List<[Bool; 6]> where 1 <= it.size <= 4
+
+fn typed_by_hand(dittos: [[Bool; 6]], first_column: Int, line_end: Str) -> Text {
+  var rows: List<List<Text>> = [["chainage_m", "potential_mv", "marker", "soil", "sky", "note"]]
+  for i, is_ditto in dittos {
+    cells: List<Text> = ["{i}", "-620", "", "", "dry", ""]
+    rows.push(List.filled_by(6, column => if is_ditto[column] { "\"" } else { cells[column] }))
+  }
+
+  rows.map(row => (row[first_column..] + row[..first_column]).join(",") + line_end).join("")
+}
+
+fn expect_no_row_lost(dittos: [[Bool; 6]], first_column: Int, line_end: Str) {
+  survey = parse(typed_by_hand(dittos, first_column, line_end)) catch _ {
+    expect dittos.any(row => row.has(true))
+    return
+  }
+
+  expect survey.readings.map(reading => reading.at) == List.filled_by(dittos.size, i => 1000 * i)
+}
+
+test "a file with ditto marks keeps every reading, or is refused" (dittos: Dittos) {
+  expect_no_row_lost(dittos, each(0..6), each("\n", "\r\n", "\n\n"))
+}
+
+test "so does each way to put ditto marks in the notes of three rows" {
+  first_column = each(0..6)
+  for marks in 0..1 << 9 {
+    is_ditto = List.filled_by(9, bit => ((marks >> bit) & 1) == 1)
+    dittos = is_ditto.chunks(3).map(notes => [false, false, false, notes[0], notes[1], notes[2]])
+    expect_no_row_lost(dittos, first_column, "\n")
+  }
+}
+
+type Commas = Int where 0 <= it <= 6
+
+test "a cell is refused just if it has a line break and a row's commas" (
+  notes: Place,
+  before: Commas,
+  after: Commas,
+) {
+  line_break = each("", "\n", "\r\n", "\r")
+  cell = "\"a{",".repeat(before)}{line_break}{",".repeat(after)}b\""
+  (columns, blanks) = ("chainage_m,potential_mv,marker{",note".repeat(notes)}", ",".repeat(notes))
+  (text, line) = each(
+    ("{columns},{cell}\n0,-600,A{blanks},\n", 1),
+    ("{columns},note\n0,-600,{cell}{blanks},\n", 2),
+    ("{columns},note\n0,-600,A{blanks},\"x\ny\"\n\n1,-600,{blanks},{cell}\n", 5),
+    ("{columns},note\n0,-600,A{blanks},\n,,{blanks},{cell}", 3),
+  )
+
+  if line_break != "" and before + after >= 3 + notes {
+    expect refusal(text) == "line {line}: a quoted cell runs over other rows"
+  } else {
+    expect refusal(text) == "accepted"
+  }
+}
