@@ -16,6 +16,7 @@
 10. A short row's offset from its marker lands exactly on an off reading in that stretch, and none there has a lower `shift_mv`.
 11. Without `--halfway`, every shaded stretch in a picture or a list runs from its first short reading to its last.
 12. With `--halfway`, there are just as many short stretches, and each has the same worst reading, shift, potentials, marker and offset as without it.
+13. A file's rows are never lost inside another row's cell without a refusal.
 
 ## Other rules
 **Alignment**
@@ -28,6 +29,7 @@
 - A file that isn't UTF-8 is refused as unreadable.
 - Marker names have to match exactly, apart from spaces around them.
 - A survey is refused if it has no readings, two readings at one chainage, or one marker twice. A row with a blank potential isn't a reading, and doesn't by itself make a gap.
+- A survey is refused if any cell, even in the header or a skipped row, has a line break and at least as many commas as separate the header's columns. A carriage return counts as a line break. The message gives the line where that cell's row begins.
 - Chainage has at most 3 decimals and is within ±1,000,000,000 m. A potential is within ±1,000,000,000 mV. `--width` is from 1,100 to 1,000,000.
 - Column names may be in any case and order, and other columns are ignored. None of the three may be there twice, and every row has as many cells as the header. A row that's blank in all three is skipped.
 

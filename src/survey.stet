@@ -49,15 +49,26 @@ fn find_column(header: [Text], name: Str, line: Int) -> Int {
   names.find(name) else fail InvalidSurvey { message: "there's no {name} column" }
 }
 
+const line_breaks = ascii_set("\n\r")
+
+// CSV takes two ditto marks for the quotes around one cell, which then holds the rows between them.
+fn refuse_swallowed_rows(row: [Text], columns: Int, line: Int) {
+  if row.any(cell => cell.find_in(line_breaks) is not none and cell.count(",") >= columns - 1) {
+    fail invalid_line(line, "a quoted cell runs over other rows")
+  }
+}
+
 // This finds its own columns, since `csv.named_reader` refuses a repeated name even in the others.
 fn read_rows(text: Str, edit readings: List<Reading>, edit markers: Markers) {
   var rows = csv.reader(text, ',')
   header: List<Text> = if rows.next() { rows.row } else { [] }
+  refuse_swallowed_rows(header, header.size, rows.line)
   chainage_column = find_column(header, "chainage_m", rows.line)
   potential_column = find_column(header, "potential_mv", rows.line)
   marker_column = find_column(header, "marker", rows.line)
 
   while rows.next() {
+    refuse_swallowed_rows(rows.row, header.size, rows.line)
     if rows.row.size != header.size {
       fail csv.ParseError { line: rows.line, kind: :wrong_cell_count }
     }
