@@ -1,6 +1,7 @@
 # Notes
 
 ## Open questions for the owner
+- **Is it right to refuse a few more files than the ticket's rule for quoted cells does?** With three or more note columns, that rule alone loses rows, against rule 13. Under a header of six columns, `4,-750,,",","` and then `6,-620,,,",` are read as one row, whose cell with a line break has only four commas. The fifth is between the first two ditto marks. So the commas of such a cell count too, as "Reading the files" says, and that file is refused.
 - **Should `--halfway` reach into hatched pipe?** The ticket moves every end that has an off reading beyond it. Next to a gap, that would shade the gap and join the stretches on its two sides, against rule 5. So an end stays at its reading wherever the pipe to the next off reading is hatched. That also goes for a native gap that only begins past the halfway point, and for a next reading that's beyond the native survey's end. Reaching there needn't cross a gap, but the same meters would be both shaded and hatched, and in both totals.
 
 ## Rules that must always hold
@@ -29,7 +30,7 @@
 - A file that isn't UTF-8 is refused as unreadable.
 - Marker names have to match exactly, apart from spaces around them.
 - A survey is refused if it has no readings, two readings at one chainage, or one marker twice. A row with a blank potential isn't a reading, and doesn't by itself make a gap.
-- A survey is refused if any cell, even in the header or a skipped row, has a line break and at least as many commas as separate the header's columns. A carriage return counts as a line break. The message gives the line where that cell's row begins.
+- A survey is refused if any cell, even in the header or a skipped row, has a line break and at least as many commas as separate the header's columns. A carriage return counts as a line break. If its row has one-line cells that begin and end with a comma, as two ditto marks make, their commas count with its own. The message gives the line where that cell's row begins.
 - Chainage has at most 3 decimals and is within ±1,000,000,000 m. A potential is within ±1,000,000,000 mV. `--width` is from 1,100 to 1,000,000.
 - Column names may be in any case and order, and other columns are ignored. None of the three may be there twice, and every row has as many cells as the header. A row that's blank in all three is skipped.
 

@@ -19,6 +19,8 @@ Each survey is a CSV file like this, in UTF-8. A row has a reading, a marker or 
     2.5,-615,
     3.75,,Road fence
 
+CSV takes two ditto marks (`"`) for the quotes around one cell, which would swallow the rows between them. So a survey is refused if a cell has a line break, and also at least as many commas as separate the header's columns. Commas between two more ditto marks in that row count too. A note on one line may have any number, and a longer one may have fewer than that. Rows that lack some of their commas can still pass for such a note.
+
 Markers that the native survey and this year's don't share are reported on standard error, and so is pipe whose shift is unknown. The exit code is 0 if the picture or list was made, 1 if a survey is invalid or can't be aligned, 2 for a wrong option or an unreadable file, and 3 if the picture or the list couldn't be written. No list is printed if the surveys are refused or the picture can't be saved.
 
 ## Surveys that can't be right
@@ -122,7 +124,7 @@ Most are claims on `Profile.new` in src/profile.stet, whose terms are in src/rul
 - With `--out`, a list is printed only after the saving step has succeeded. That it saves the picture, and under that name, is only tested.
 
 ## What's only tested
-- **Reading the CSV files and the options.** Generated rows are written out and read back.
+- **Reading the CSV files and the options.** Generated rows are written out and read back. With ditto marks in any of their cells, a file has to keep every reading or be refused.
 - **All of the drawing,** which rounds to a hundredth of a pixel. Tests read whole SVG files back by their labeled scales and their legend, and check every trace, band, rank and tick, on generated surveys and on the command's own output. They work out that marker labels and the red line fit on the page, and that the red line and the ranks cover nothing. No test renders a picture, so nothing checks that text is legible or that other text doesn't overlap.
 - **Writing the list as CSV,** including `length_m` and the quoting. Generated rows are written out and read back by a CSV reader. A script lists 100,000 stretches among as many markers, and prints to a full disk and a closed pipe.
 - **The rest of the reports:** the chainage that they give, the warnings about unknown pipe and about markers that only the on and off surveys share, the words and numbers in the four kinds of warning, the summary, the error messages and the exit codes. On generated markers, a refusal's whole message is compared with the true reasons, including which places are estimates.

@@ -49,11 +49,19 @@ fn find_column(header: [Text], name: Str, line: Int) -> Int {
   names.find(name) else fail InvalidSurvey { message: "there's no {name} column" }
 }
 
-const line_breaks = ascii_set("\n\r")
+fn has_line_break(cell: Str) -> Bool { cell.has('\n') or cell.has('\r') }
+
+// Two ditto marks on one line make such a cell out of the commas between them.
+fn is_between_dittos(cell: Str) -> Bool {
+  not has_line_break(cell) and cell.trim().starts_with(",") and cell.trim().ends_with(",")
+}
 
 // CSV takes two ditto marks for the quotes around one cell, which then holds the rows between them.
+// It has a whole row's commas, less any that other ditto marks in its row have taken.
 fn refuse_swallowed_rows(row: [Text], columns: Int, line: Int) {
-  if row.any(cell => cell.find_in(line_breaks) is not none and cell.count(",") >= columns - 1) {
+  commas = row.filter(has_line_break).map(cell => cell.count(",")).max() else return
+  taken = row.filter(is_between_dittos).sum(cell => cell.count(","))
+  if commas + taken >= columns - 1 {
     fail invalid_line(line, "a quoted cell runs over other rows")
   }
 }

@@ -159,6 +159,14 @@ test "so does each way to put ditto marks in the notes of three rows" {
   }
 }
 
+test "only the commas between other ditto marks count toward a cell's" {
+  start = "chainage_m,potential_mv,marker,soil,sky,note\n4,-750,,"
+  expect refusal("{start}\",\",\"\n6,-620,,,\",\n") == "line 2: a quoted cell runs over other rows"
+
+  other = each("rock, dry, steep", "rock,\ndry,", ", dry", "rock,")
+  expect refusal("{start}\"{other}\",\",clay, wet,\nby the ditch,\",\n") == "accepted"
+}
+
 type Commas = Int where 0 <= it <= 6
 
 test "a cell is refused just if it has a line break and a row's commas" (
