@@ -127,6 +127,32 @@ pub fn Chart.bands(self, class: Str) -> List<Band> {
   })
 }
 
+// All the paint that a column of pixels gets. The color is the one that's painted last.
+pub data Paint { color: Text, opacity: F64 }
+
+// Returns how each column of the page is shaded, by laying every see-through band over the others
+// as a viewer does. An outline adds half a pixel on each side.
+pub fn Chart.shading(self) -> List<Paint?> {
+  var columns: List<Paint?> = List.filled(pixel_column(@page().right), none)
+  for path in @svg.all("g").flat_map(group => group.all("path")) {
+    if path.get("opacity") is "" | "0" { continue }
+
+    (band, outline) = (area(path), if path.get("stroke") == "" { 0.0 } else { 0.5 })
+    if band.top != @frame.top or band.bottom != @frame.bottom { panic("a band is cut short") }
+
+    (left, right) = (band.left - outline, band.right + outline)
+    for x in pixel_column(left)..pixel_column(right.ceil()) {
+      added = path.number("opacity") * (min(right, F64(x + 1)) - max(left, F64(x)))
+      under = columns[x]?.opacity else 0.0
+      columns[x] = Paint { color: path.get("fill"), opacity: added + under * (1 - added) }
+    }
+  }
+
+  columns
+}
+
+pub fn pixel_column(x: F64) -> Int { x.floor().to_int() else panic("{x} isn't on the page") }
+
 fn moved_right_by(element: Element) -> F64 {
   number(element.get("transform").trim_prefix("translate(").cut(' ').0)
 }

@@ -1,4 +1,4 @@
-import ./chart { Band, Chart, Tab, are_close, label_corners, text_area }
+import ./chart { Band, Chart, Paint, Tab, are_close, label_corners, pixel_column, text_area }
 import ./doubt { Doubts }
 import ./profile { Surveys }
 import ./survey
@@ -484,4 +484,34 @@ test "interpolating between the largest numbers doesn't overflow" {
   expect Profile(surveys, Int.max_value()).shortfalls.map(found => found.least_shift)
     == [-2_000_000_000]
   expect_true_picture(surveys, Int.max_value(), 1100, halfway: each(false, true))
+}
+
+// A line of 40 km with a reading every 2 m.
+fn long_walk(potential: fn(Int) -> Int) -> survey.Survey {
+  survey.Survey {
+    readings: List.filled_by(20_001, i => {
+      survey.Reading { at: 2000 * i, potential: potential(2 * i) }
+    }),
+    markers: Map.of_pairs([("A", 0)]),
+  }
+}
+
+test "crowded near misses are as faint as one long one" {
+  off = long_walk(meters => match meters {
+    5000..=15_000 => if meters % 4 == 0 { -701 } else { -699 }
+    20_000..=25_000 => -600
+    30_000..=35_000 => -699
+    else => -750
+  })
+
+  surveys = Surveys { native: long_walk(_ => -600), on: long_walk(_ => -900), off }
+  chart = Chart(draw(Profile(surveys, 10_000, halfway: each(false, true)), 1400))
+  shading = chart.shading()
+  faint = Paint { color: css(palette.shade(99).rgb()), opacity: 0.24 }
+  for (from, to) in [(5_100_000, 14_900_000), (30_100_000, 34_900_000)] {
+    for x in pixel_column(chart.x(from))..pixel_column(chart.x(to)) { expect shading[x] == faint }
+  }
+
+  expect shading[pixel_column(chart.x(22_000_000))] == Paint { color: "#d01c1f", opacity: 0.4 }
+  expect chart.bands("shortfall").size == 2502
 }
