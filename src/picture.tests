@@ -515,3 +515,36 @@ test "crowded near misses are as faint as one long one" {
   expect shading[pixel_column(chart.x(22_000_000))] == Paint { color: "#d01c1f", opacity: 0.4 }
   expect chart.bands("shortfall").size == 2502
 }
+
+// A stretch, and the pipe since the one before. On a line of 1 km, a unit is a sixth of a pixel.
+type Units = Int where 0 <= it <= 9
+type Shift = Int where -5 <= it <= 99
+type Neighbor { space: Units, length: Units, shift: Shift }
+type Crowd = List<Neighbor> where it.size <= 10
+
+fn shading_of(shortfalls: [Shortfall], width: Width) -> List<Paint?> {
+  line = walk("0,-600,A\n1000,-600,B")
+  profile = Profile(Surveys { native: line, on: line, off: line }, 1_000_000) catch _ {
+    panic("the surveys can be aligned")
+  }
+
+  Chart(draw(Profile { ..profile, shortfalls }, width)).shading()
+}
+
+test "a pixel is shaded just as its worst stretch alone would shade it" (
+  crowd: Crowd,
+  width: Narrow,
+) {
+  var shortfalls = List<Shortfall>(), at = 0
+  for next in crowd {
+    from = at + 1 + 130 * next.space
+    at = from + 130 * next.length
+    shortfalls.push(short_stretch(from, at, next.shift))
+  }
+
+  alone = shortfalls.sorted_by(found => found.least_shift).map(found => shading_of([found], width))
+  expect alone.all(columns => columns.any(paint => paint is not none))
+  for x, paint in shading_of(shortfalls, width) {
+    expect paint == alone.filter_map(columns => columns[x]).first()
+  }
+}
