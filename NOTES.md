@@ -18,6 +18,7 @@
 11. Without `--halfway`, every shaded stretch in a picture or a list runs from its first short reading to its last.
 12. With `--halfway`, there are just as many short stretches, and each has the same worst reading, shift, potentials, marker and offset as without it.
 13. A file's rows are never lost inside another row's cell without a refusal.
+14. Crowding never shades pipe more strongly than its worst stretch alone.
 
 ## Other rules
 **Alignment**
@@ -39,7 +40,8 @@
 - A gap is two neighboring readings of one survey that are more than `--gap` apart as walked. One in the off or the native survey ends a stretch. One in the on survey breaks the on trace, and ends no stretch.
 - The shift is taken only at off readings, so a native dip between two of them isn't shaded. The native potential there is interpolated between its two neighbors and rounded down, and never taken across a gap or beyond the native survey's ends. If alignment squeezes several native readings onto that very spot, the first one counts.
 - The shift is unknown in a gap of the off survey, in a part of it that the native survey doesn't cover, and at an end of the line that it misses by more than `--gap`. The line goes from the first reading or marker of any survey to the last. Such pipe is reported and hatched, and isn't shaded.
-- Without `--halfway`, a shaded stretch of one reading is a hairline. A hatched stretch reaches to the nearest readings whose shift is known, or else to the end of the line.
+- Shading fills whole columns of pixels. Each has the shade of the worst stretch that reaches into it, so a stretch of one reading is at least a pixel wide. Tabs and tooltips keep the exact ends.
+- A hatched stretch reaches to the nearest readings whose shift is known, or else to the end of the line.
 - With `--halfway`, each end of a shaded stretch moves halfway to the next off reading, rounded toward the stretch to a whole millimeter. It stays if there's no such reading, or if the pipe between the two is hatched. The picture, the list and the ranks all go by the new ends.
 
 **Surveys that can't be right**

@@ -36,7 +36,7 @@ An ordinary slip can clear bad pipe, so the command warns of four kinds. The pic
 Exactly half, exactly 10 m, exactly a tenth and exactly -3000 mV give no warning. **A smaller slip goes unnoticed,** such as minus signs that are missing from a third of a survey, or a marker that's 25 m out where the posts are 300 m apart. So does a wrong chainage for the only marker that two surveys share, since there's no distance to compare.
 
 ## Reading the picture
-More negative potentials are higher up, and the off trace has to reach the dashed line. A shaded stretch goes from faint amber, for a worst shift just under 100 mV, to red, for none at all. Hatching means that the shift is unknown. Each stretch also has a tab above the plot, gray if it's unknown, which shows even where the stretch is thinner than a pixel. In a browser, point at a stretch or a marker tick for its exact chainage.
+More negative potentials are higher up, and the off trace has to reach the dashed line. A shaded stretch goes from faint amber, for a worst shift just under 100 mV, to red, for none at all. Where stretches share a pixel, it has the worst one's shade, and no stronger than that one would alone. Hatching means that the shift is unknown. Each stretch also has a tab above the plot, gray if it's unknown, which shows even where the stretch is thinner than a pixel. In a browser, point at a stretch or a marker tick for its exact chainage.
 
 The number under a short stretch's tab is its rank in the list, and the summary's worst stretch is the one ranked 1. Where numbers would touch, the worse stretch keeps its own. A larger `--width` makes room for more.
 
@@ -125,7 +125,7 @@ Most are claims on `Profile.new` in src/profile.stet, whose terms are in src/rul
 
 ## What's only tested
 - **Reading the CSV files and the options.** Generated rows are written out and read back. With ditto marks in any of their cells, a file has to keep every reading or be refused.
-- **All of the drawing,** which rounds to a hundredth of a pixel. Tests read whole SVG files back by their labeled scales and their legend, and check every trace, band, rank and tick, on generated surveys and on the command's own output. They work out that marker labels and the red line fit on the page, and that the red line and the ranks cover nothing. No test renders a picture, so nothing checks that text is legible or that other text doesn't overlap.
+- **All of the drawing,** which rounds to a hundredth of a pixel, or for the shading to whole pixels. Tests read whole SVG files back by their labeled scales and their legend, and check every trace, band, rank and tick, on generated surveys and on the command's own output. They add up the shading in each column of pixels, and compare crowded stretches with each one drawn alone. They work out that marker labels and the red line fit on the page, and that the red line and the ranks cover nothing. No test renders a picture, so nothing checks that text is legible or that other text doesn't overlap.
 - **Writing the list as CSV,** including `length_m` and the quoting. Generated rows are written out and read back by a CSV reader. A script lists 100,000 stretches among as many markers, and prints to a full disk and a closed pipe.
 - **The rest of the reports:** the chainage that they give, the warnings about unknown pipe and about markers that only the on and off surveys share, the words and numbers in the four kinds of warning, the summary, the error messages and the exit codes. On generated markers, a refusal's whole message is compared with the true reasons, including which places are estimates.
 - **Saving.** `--out` is tried with kills, power cuts and disk faults in a simulation, and with links to a survey on a real disk. Names that can't be looked up are tried as `--out` and as each survey.

@@ -7,7 +7,7 @@ import ./profile { Post, Profile }
 import ./report
 import ./shortfall { Shortfall, Stretch, by_rank, required_shift }
 import ./trace { Point, Trace }
-import ./units { Millivolts, in_meters }
+import ./units { Millimeters, Millivolts, in_meters }
 
 // In pixels. The heading and the legend need the least of these.
 pub type Width = Int where 1100 <= it <= 1_000_000
@@ -139,15 +139,40 @@ fn Pen.stroke(self, path: Str) -> Html {
     """
 }
 
-// A band's outline is stroked too, so that a stretch of one reading shows as a hairline.
+// A band's outline is stroked too, so that even a stretch of no length is as wide as a hairline.
 fn Plot.band(self, stretch: Stretch, from_y: Int, to_y: Int) -> Text {
   "M{px(@x.pixel(stretch.from))},{from_y}H{px(@x.pixel(stretch.to))}V{to_y}H{px(@x.pixel(stretch.from))}Z"
 }
 
 fn shaded(path: Str, least_shift: Millivolts) -> Html {
   shade = palette.shade(least_shift)
-  color = css(shade.rgb())
-  "<path d='{path}' fill='{color}' stroke='{color}' opacity='{px(shade.a)}'/>"
+  "<path d='{path}' fill='{css(shade.rgb())}' opacity='{px(shade.a)}'/>"
+}
+
+fn Plot.column(self, at: Millimeters) -> Int {
+  @x.pixel(at).floor().to_int() else panic("the line is on the page")
+}
+
+// Paints each column of pixels once, in the shade of the worst stretch that reaches into it. Shades
+// are see-through, so one for each stretch would add up where they're crowded.
+fn Plot.shading(self, shortfalls: [Shortfall]) -> Html {
+  var least_shifts: List<Millivolts?> = List.filled(@x.end, none)
+  for found in reverse by_rank(shortfalls) {
+    for x in @column(found.stretch.from)..=@column(found.stretch.to) {
+      least_shifts[x] = found.least_shift
+    }
+  }
+
+  var paths = List<Html>(), x = 0
+  for run in least_shifts.chunks_by(shift => shift) {
+    if run[0] is some(shift) {
+      paths.push("{shaded("M{x},{top}H{x + run.size}V{bottom}H{x}Z", shift)}\n")
+    }
+
+    x += run.size
+  }
+
+  "<g id='shading' pointer-events='none'>\n{paths}</g>\n"
 }
 
 fn hatched(path: Str) -> Html {
@@ -159,10 +184,12 @@ fn Plot.tab(self, stretch: Stretch, y: Int, color: Rgb) -> Html {
   "<path d='{@band(stretch, y, y + 3)}' fill='{css(color)}' stroke='{css(color)}' stroke-width='3'/>"
 }
 
+// The band can't be seen. It's there to be pointed at, and `shading` paints it.
 fn Plot.shortfall(self, found: Shortfall) -> Html {
+  band: Html = "<path d='{@band(found.stretch, top, bottom)}' stroke='#000000' opacity='0'/>"
   tab = @tab(found.stretch, shortfall_tabs, palette.shade(found.least_shift).rgb())
   """
-    <g class='shortfall'><title>Short {report.describe_stretch(found.stretch)}, least shift {found.least_shift} mV</title>{shaded(@band(found.stretch, top, bottom), found.least_shift)}{tab}</g>
+    <g class='shortfall'><title>Short {report.describe_stretch(found.stretch)}, least shift {found.least_shift} mV</title>{band}{tab}</g>
 
     """
 }
@@ -268,7 +295,7 @@ fn heading(profile: Profile) -> Html {
 fn legend() -> Html {
   var keys =
     [on_pen, off_pen, criterion_pen, native_pen].map(pen => (pen.stroke("M0,0h24"), pen.label))
-  scale = [(0, 99), (8, 50), (16, 0)].map(((x, shift)) => shaded("M{x},-6h7v12h-7Z", shift))
+  scale = [(0, 99), (8, 50), (16, 0)].map(((x, shift)) => shaded("M{x},-6h8v12h-8Z", shift))
   keys.push((Html.join(scale), "Short (redder is worse)"))
   keys.push((hatched("M0,-6h24v12h-24Z"), "Shift unknown"))
   keys.push(("<g transform='translate(20)'>{marker_tick(false)}</g>", "Marker not shared"))
@@ -286,8 +313,9 @@ pub fn draw(profile: Profile, width: Width) -> Text {
   plot = Plot(profile, width)
   height = height_for(profile.posts)
 
-  // The worst stretches are drawn last, so that they're on top where several share a pixel.
+  // The worst stretches are drawn last, so that their tabs and tooltips are on top in a crowd.
   bands = profile.unknown.map(stretch => plot.unknown(stretch))
+    + [plot.shading(profile.shortfalls)]
     + profile.shortfalls.sorted_by(found => -found.least_shift).map(found => plot.shortfall(found))
   traces = [
     plot.trace(profile.native, criterion_pen),

@@ -54,9 +54,11 @@ test "a single reading makes a picture" {
 }
 
 test "a band covers just its stretch, from the top of the plot to the bottom" {
-  expect unit_plot.shortfall(short_stretch(20, 45, 0))
+  found = short_stretch(20, 45, 0)
+  expect unit_plot.shortfall(found).text().contains("d='M20,126H45V514H20Z'")
+  expect unit_plot.shading([found])
     .text()
-    .contains("d='M20,126H45V514H20Z' fill='#d01c1f' stroke='#d01c1f' opacity='0.4'")
+    .contains("d='M20,126H46V514H20Z' fill='#d01c1f' opacity='0.4'")
 }
 
 test "short and unknown stretches are drawn and summed up" {
@@ -205,7 +207,7 @@ fn expect_band(chart: Chart, band: Band, stretch: Stretch) {
   expect are_close(band.area.right, chart.x(stretch.to))
   expect band.area.top == chart.frame.top and band.area.bottom == chart.frame.bottom
 
-  // Without an outline, a band of one reading couldn't be seen.
+  // Without an outline, a band of one reading couldn't be seen or pointed at.
   expect band.path.get("stroke").starts_with("#")
 
   // However narrow the band is, a solid tab between the legend and the plot shows where it is.
@@ -229,8 +231,7 @@ fn expect_bands(chart: Chart, profile: Profile) {
     expect_band(chart, band, found.stretch)
     expect band.title
       == "Short {report.describe_stretch(found.stretch)}, least shift {found.least_shift} mV"
-    expect band.path.get("fill") == css(shade.rgb())
-    expect are_close(band.path.number("opacity"), shade.a)
+    expect band.tab?.path.get("fill") == css(shade.rgb())
   }
 
   hatched = chart.bands("unknown")
@@ -252,13 +253,43 @@ fn expect_bands(chart: Chart, profile: Profile) {
     == chart.key("Shift unknown").get("fill")
 }
 
+// A column of pixels has the shade of the worst stretch that reaches into it, or else none. One
+// that ends too near the column's edge to tell by the scale may count or not.
+fn expect_shading(chart: Chart, shortfalls: [Shortfall]) {
+  shading = chart.shading()
+  var sure = Map<Int, List<Int>>(), possible = Map<Int, List<Int>>()
+  for found in shortfalls {
+    (from, to) = (chart.x(found.stretch.from), chart.x(found.stretch.to))
+    expect shading[pixel_column(from - 0.02)..=pixel_column(to + 0.02)].any(
+      paint => paint is not none
+    )
+    for x in pixel_column(from - 0.02)..=pixel_column(to + 0.02) {
+      possible.get_or_insert(x, []).push(found.least_shift)
+      if from + 0.02 < F64(x + 1) and F64(x) < to - 0.02 {
+        sure.get_or_insert(x, []).push(found.least_shift)
+      }
+    }
+  }
+
+  for x, _ in sure { expect shading[x] is not none }
+  for x, column in shading {
+    paint = column else continue
+    expect (possible.get(x) else []).any(shift => {
+      shade = palette.shade(shift)
+      paint.color == css(shade.rgb())
+        and are_close(paint.opacity, shade.a)
+        and (sure.get(x) else []).all(other => shift <= other)
+    })
+  }
+}
+
 // The background comes first, and no band is painted over a trace.
 fn expect_layers(chart: Chart) {
   parts = chart.svg.children
   layers = parts.filter_map(part => {
     if part.get("fill") == "#ffffff" { return 0 }
     if part.get("id") == "grid" { return 1 }
-    if part.get("class") is "shortfall" | "unknown" { return 2 }
+    if part.get("class") is "shortfall" | "unknown" or part.get("id") == "shading" { return 2 }
     if part.get("id") is "on" | "off" | "native" | "criterion" { return 3 }
     none
   })
@@ -373,6 +404,7 @@ fn expect_true_picture(surveys: Surveys, max_step: Int, width: Width, halfway: B
   expect_trace(chart, "Native, aligned", profile.native)
   expect_trace(chart, "100 mV from native", profile.native, lift: 100)
   expect_bands(chart, profile)
+  expect_shading(chart, profile.shortfalls)
   expect_ranks(chart, profile)
   expect_ticks(chart, profile.posts)
   expect_whole_labels(chart)
