@@ -814,3 +814,35 @@ test "a note may have many commas on one line, or a few on several" with scenari
     ]
   })
 }
+
+fn cut_short(survey: Str) -> Text {
+  "the {survey} survey ends in a digit, with no line end: is it cut short?"
+}
+
+const potential_last = "marker,chainage_m,potential_mv\n"
+
+test "warns of a file that's cut inside its last number, and still believes it" with scenarios {
+  with_surveys(() => {
+    write_file("native.csv", "{potential_last}A,0,-600\n,10,-600\nB,20,-60")
+    write_file("on.csv", "{header}0,-900,A\n10,-900,\n20,-900,B\n")
+    write_file("off.csv", "{header}0,-750,A\n10,-750,\n20,-650,B\n")
+    expect run_command("{surveys} -o p.svg") == warned([cut_short("native")])
+    expect run_command("{surveys} --list").stdout.lines()[1..]
+      == ["total short,,,,0,,,,,,,", "total unknown,,,,0,,,,,,,", "whole line,,0,20,20,,,,,,,"]
+  })
+}
+
+test "a sound file that ends in a digit gets the same warning" with scenarios {
+  with_surveys(() => {
+    write_file("native.csv", "{header}0,-600,A\n10,-600,\n20,-600,B\n")
+    write_file("on.csv", "{header}0,-900,A\n10,-900,\n20,-900,B\n")
+    write_file("off.csv", "{potential_last}A,0,-750\n,10,-750\nB,20,-650")
+    expect run_command("{surveys} -o p.svg") == warned([cut_short("off")])
+    expect run_command("{surveys} --list").stdout.lines()[1..] == [
+      "short,1,20,20,0,20,50,-600,-650,-900,B,0",
+      "total short,,,,0,,,,,,,",
+      "total unknown,,,,0,,,,,,,",
+      "whole line,,0,20,20,,,,,,,",
+    ]
+  })
+}
