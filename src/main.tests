@@ -846,3 +846,53 @@ test "a sound file that ends in a digit gets the same warning" with scenarios {
     ]
   })
 }
+
+test "wherever a file is cut, a changed potential isn't believed without a warning" with scenarios {
+  with_surveys(() => {
+    name = each("native", "on", "off")
+    whole = "{potential_last}A,0,-800\nB,12,-805\n"
+    for size in 0..=whole.size {
+      write_file("{name}.csv", whole[..size])
+      result = run_command("{surveys} --list")
+      read = survey.parse(whole[..size]) catch _ { continue }
+      if read.readings.any(reading => not survey.parse(whole).readings.has(reading)) {
+        expect result.exit_code == 0 and result.stderr.starts_with(warned([cut_short(name)]).stderr)
+      }
+    }
+  })
+}
+
+// How a file ends, after its last potential.
+table Ending  | text: Str  | is_digit: Bool {
+  zero        | ",0"       | true
+  nine        | ",a 9"     | true
+  comma       | ","        | false
+  slash       | ",/"       | false
+  colon       | ",:"       | false
+  space       | ",5 "      | false
+  quote       | ",\"5\""   | false
+  other_digit | ",\u{665}" | false
+  line_feed   | ",5\n"     | false
+  windows     | ",5\r\n"   | false
+}
+
+test "each file that ends in a digit adds a first warning, and changes nothing else" (
+  endings: [Ending; 3],
+) with scenarios {
+  with_surveys(() => {
+    // The first has other warnings, and the rest are refused.
+    off = each("0,-650,A,\n9,-9999,C", "0,-650,Z", "0,?,A")
+    files = [("native", "0,-600,A,\n9,-600,B"), ("on", "0,-900,A"), ("off", off)]
+    options = "{surveys} {each("", "--list")}"
+
+    for (name, rows) in files { write_file("{name}.csv", "{noted_header}{rows},\n") }
+    var expected = run_command(options), cut = List<Text>()
+    for i, (name, rows) in files {
+      write_file("{name}.csv", "{noted_header}{rows}{endings[i].text}")
+      if endings[i].is_digit { cut.push(cut_short(name)) }
+    }
+
+    if expected.exit_code == 0 { expected.stderr = warned(cut).stderr + expected.stderr }
+    expect run_command(options) == expected
+  })
+}
