@@ -19,6 +19,7 @@
 12. With `--halfway`, there are just as many short stretches, and each has the same worst reading, shift, potentials, marker and offset as without it.
 13. A file's rows are never lost inside another row's cell without a refusal.
 14. Crowding never shades pipe more strongly than its worst stretch alone.
+15. A survey whose file ends in a digit from 0 to 9 is warned of, and no other, unless the surveys are refused. That changes neither the picture nor the list.
 
 ## Other rules
 **Alignment**
@@ -29,6 +30,7 @@
 
 **Reading the files**
 - A file that isn't UTF-8 is refused as unreadable.
+- The warnings about files that end in a digit come before all others, in the order native, on, off. It makes no difference which column the digit is in.
 - Marker names have to match exactly, apart from spaces around them.
 - A survey is refused if it has no readings, two readings at one chainage, or one marker twice. A row with a blank potential isn't a reading, and doesn't by itself make a gap.
 - A survey is refused if any cell, even in the header or a skipped row, has a line break and at least as many commas as separate the header's columns. A carriage return counts as a line break. If its row has one-line cells that begin and end with a comma, as two ditto marks make, their commas count with its own. The message gives the line where that cell's row begins.

@@ -21,6 +21,8 @@ Each survey is a CSV file like this, in UTF-8. A row has a reading, a marker or 
 
 CSV takes two ditto marks (`"`) for the quotes around one cell, which would swallow the rows between them. So a survey is refused if a cell has a line break, and also at least as many commas as separate the header's columns. Commas between two more ditto marks in that row count too. A note on one line may have any number, and a longer one may have fewer than that. Rows that lack some of their commas can still pass for such a note.
 
+A file that's cut inside its last number can clear bad pipe, as -60 for -600 does. So there's a warning, before any other, for each file whose very last character is a digit from 0 to 9. Sound files may end that way too, so the picture, the list and the exit code don't change. End the last line to be rid of it. A file that's cut anywhere else, such as just after a row, gets no such warning.
+
 Markers that the native survey and this year's don't share are reported on standard error, and so is pipe whose shift is unknown. The exit code is 0 if the picture or list was made, 1 if a survey is invalid or can't be aligned, 2 for a wrong option or an unreadable file, and 3 if the picture or the list couldn't be written. No list is printed if the surveys are refused or the picture can't be saved.
 
 ## Surveys that can't be right
@@ -120,6 +122,7 @@ Most are claims on `Profile.new` in src/profile.stet, whose terms are in src/rul
 
 **The command**
 - The three surveys are never mixed up, and `--gap` and `--halfway` are used as given. The picture, the list and the warnings all come from the one profile that these rules are about.
+- There's a warning for each file that ends in a digit, and for no other file. These come first, with native before on before off, and only once the surveys have been aligned.
 - For each marker that's in only one survey, there's a warning that names it and that survey. As many lines are logged as there are warnings, before any picture or list is printed or saved. That each line carries its warning is only tested.
 - With `--out`, a list is printed only after the saving step has succeeded. That it saves the picture, and under that name, is only tested.
 
@@ -127,7 +130,7 @@ Most are claims on `Profile.new` in src/profile.stet, whose terms are in src/rul
 - **Reading the CSV files and the options.** Generated rows are written out and read back. With ditto marks in any of their cells, a file has to keep every reading or be refused.
 - **All of the drawing,** which rounds to a hundredth of a pixel, or for the shading to whole pixels. Tests read whole SVG files back by their labeled scales and their legend, and check every trace, band, rank and tick, on generated surveys and on the command's own output. They add up the shading in each column of pixels, and compare crowded stretches with each one drawn alone. They work out that marker labels and the red line fit on the page, and that the red line and the ranks cover nothing. No test renders a picture, so nothing checks that text is legible or that other text doesn't overlap.
 - **Writing the list as CSV,** including `length_m` and the quoting. Generated rows are written out and read back by a CSV reader. A script lists 100,000 stretches among as many markers, and prints to a full disk and a closed pipe.
-- **The rest of the reports:** the chainage that they give, the warnings about unknown pipe and about markers that only the on and off surveys share, the words and numbers in the four kinds of warning, the summary, the error messages and the exit codes. On generated markers, a refusal's whole message is compared with the true reasons, including which places are estimates.
+- **The rest of the reports:** the chainage that they give, the warnings about unknown pipe and about markers that only the on and off surveys share, the words and numbers in the four kinds of warning and in those about cut files, the summary, the error messages and the exit codes. On generated markers, a refusal's whole message is compared with the true reasons, including which places are estimates.
 - **Saving.** `--out` is tried with kills, power cuts and disk faults in a simulation, and with links to a survey on a real disk. Names that can't be looked up are tried as `--out` and as each survey.
 
 On generated surveys, the shading, the halfway ends and the list's rows are also compared with plain models, and the rows with the picture's bands. Runs with and without `--halfway` are checked to have the same potentials, markers, offsets, hatching and warnings.

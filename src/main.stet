@@ -55,11 +55,22 @@ fn read_survey(file: cli.File) -> Text {
   io.read_text(file.path()) catch e { fail Failure { cause: :unreadable, message: "{e}" } }
 }
 
-fn load(file: cli.File) -> Survey {
+// A file that ends in a digit may have lost the rest of its last number.
+data Loaded { survey: Survey, ends_in_digit: Bool }
+
+fn load(file: cli.File) -> Loaded {
+  claim if succeeds {
+    last read_survey(source) returned whole
+      and source == file
+      and result.ends_in_digit == (whole.size > 0 and '0' <= whole[whole.size - 1] <= '9')
+  }
+
   text = read_survey(file)
-  survey.parse(text) catch e {
+  parsed = survey.parse(text) catch e {
     fail Failure { cause: :bad_surveys, message: "{file.path()}: {e.message}" }
   }
+
+  Loaded { survey: parsed, ends_in_digit: text.bytes.last() is some(byte) and byte.is_digit() }
 }
 
 fn refuse_to_overwrite_surveys(options: Options) {
@@ -90,11 +101,13 @@ fn run(options: Options) {
     max_step == options.gap.units
       and halfway == options.halfway
       and (any load(file) returned loaded {
-        file == options.native and identical(loaded, surveys.native)
+        file == options.native and identical(loaded.survey, surveys.native)
       })
-      and (any load(file) returned loaded { file == options.on and identical(loaded, surveys.on) })
       and (any load(file) returned loaded {
-        file == options.off and identical(loaded, surveys.off)
+        file == options.on and identical(loaded.survey, surveys.on)
+      })
+      and (any load(file) returned loaded {
+        file == options.off and identical(loaded.survey, surveys.off)
       })
   }
 
@@ -126,21 +139,32 @@ fn run(options: Options) {
       and report.reports_lone_markers(lines, surveys)
   }
 
-  // The warnings are those of that same profile, so they agree with the picture's caution.
+  // The warnings are those of that same profile, so they agree with the picture's caution. Only
+  // those about cut files come before them.
   claim before warn(lines) {
     last Profile.new returned made
       and last report.warnings(reported) returned due
       and identical(made, reported)
-      and lines == due
+      and last report.cut_warnings returned cut
+      and lines == cut + due
+  }
+
+  // Each of those is about the end of its own option's file.
+  claim before report.cut_warnings(native, on, off) {
+    (any load(file) returned loaded { file == options.native and loaded.ends_in_digit == native })
+      and (any load(file) returned loaded { file == options.on and loaded.ends_in_digit == on })
+      and (any load(file) returned loaded { file == options.off and loaded.ends_in_digit == off })
   }
 
   refuse_to_overwrite_surveys(options)
-  surveys = Surveys { native: load(options.native), on: load(options.on), off: load(options.off) }
+  (native, on, off) = (load(options.native), load(options.on), load(options.off))
+  cut = report.cut_warnings(native.ends_in_digit, on.ends_in_digit, off.ends_in_digit)
+  surveys = Surveys { native: native.survey, on: on.survey, off: off.survey }
   profile = Profile(surveys, options.gap.units, options.halfway) catch e {
     fail Failure { cause: :bad_surveys, message: report.describe_misaligned(e) }
   }
 
-  warn(report.warnings(profile))
+  warn(cut + report.warnings(profile))
   if not options.list or options.out is not none {
     svg = picture.draw(profile, options.width)
     io.save_or_print(options.out?.path(), add => add(svg)) catch e {

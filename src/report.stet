@@ -82,6 +82,25 @@ fn describe_doubts(doubts: Doubts) -> List<Text> {
   lines
 }
 
+fn describe_cut(kind: Kind) -> Text {
+  "the {kind.name} survey ends in a digit, with no line end: is it cut short?"
+}
+
+// Each argument says whether that survey's file ends in a digit. Sound files may too, so this is no
+// part of the profile, and the picture and the list know nothing of it.
+pub fn cut_warnings(native: Bool, on: Bool, off: Bool) -> List<Text> {
+  claim result.size == Int(native) + Int(on) + Int(off)
+  claim if native { result[0] == describe_cut(:native) }
+  claim if on { result[Int(native)] == describe_cut(:on) }
+  claim if off { result.last() == describe_cut(:off) }
+
+  var lines = List<Text>()
+  if native { lines.push(describe_cut(:native)) }
+  if on { lines.push(describe_cut(:on)) }
+  if off { lines.push(describe_cut(:off)) }
+  lines
+}
+
 pub fn warnings(profile: Profile) -> List<Text> {
   claim every post in profile.posts {
     if post.found_in is [kind] {
