@@ -580,3 +580,10 @@ test "a pixel is shaded just as its worst stretch alone would shade it" (
     expect paint == alone.filter_map(columns => columns[x]).first()
   }
 }
+
+test "a very wide picture opens on the start of the line" {
+  line = walk("0,-600,A\n1000000,-600,B")
+  chart = Chart(draw(Profile(Surveys { native: line, on: line, off: line }, 10_000), 200_000))
+  expect 0 < chart.x(0) - chart.frame.left <= 20
+  expect 0 < chart.frame.right - chart.x(1_000_000_000) <= 20
+}
