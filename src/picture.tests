@@ -587,3 +587,38 @@ test "a very wide picture opens on the start of the line" {
   expect 0 < chart.x(0) - chart.frame.left <= 20
   expect 0 < chart.frame.right - chart.x(1_000_000_000) <= 20
 }
+
+type Start = Int where -1_000_000_000_000 <= it <= 0
+type Length = Int where 0 <= it <= 1_000_000_000_000
+
+fn chainage_scale(from: Int, to: Int, width: Width) -> Axis {
+  line = walk("{in_meters(from)},-600,A\n{in_meters(to)},,B")
+  profile = Profile(Surveys { native: line, on: line, off: line }, 10_000) catch _ {
+    panic("the surveys can be aligned")
+  }
+
+  Plot(profile, width).x
+}
+
+test "a line of 1 km or more ends within 20 pixels of the plot's edges" (
+  from: Start,
+  length: Length,
+  drawn: Width,
+) {
+  (to, width) = (from + each(1_000_000, max(length, 1_000_000)), each(drawn, 1_000_000))
+  scale = chainage_scale(from, to, width)
+  expect 0 < scale.pixel(from) - F64(scale.start) <= 20
+  expect 0 < F64(scale.end) - scale.pixel(to) <= 20
+}
+
+type UpToDefault = Width where it <= 1400
+
+test "up to the default width, each margin is a hundredth of the line and a millimeter" (
+  from: Start,
+  length: Length,
+  width: UpToDefault,
+) {
+  (to, margin) = (from + length, length / 100 + 1)
+  expect chainage_scale(from, to, width)
+    == Axis { low: from - margin, high: to + margin, start: 84, end: width - 44 }
+}
