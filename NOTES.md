@@ -68,5 +68,6 @@
 
 **Output**
 - Reports and ticks give chainage after alignment.
+- The plot goes a millimeter and a hundredth of the line beyond each end of it, or less in a wide picture. On a line of 1 km or more, that's at most 20 pixels.
 - Every marker has a tick. A label is left out where it would collide with the one before, and cut to 18 characters. The picture is as tall as its longest name needs.
 - `--out` is saved whole or not at all, and may not be one of the surveys. One that can't even be looked up exits with 3, before the surveys are checked, unless one of them is unreadable.

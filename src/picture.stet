@@ -14,6 +14,7 @@ pub type Width = Int where 1100 <= it <= 1_000_000
 
 const left = 84
 const right_margin = 44
+const max_line_margin = 16  // The line ends this near the plot's edges, give or take a millimeter.
 const top = 126
 const unknown_tabs = top - 29  // The ranks and each kind of tab have a row, so none hides another.
 const shortfall_tabs = top - 21
@@ -71,8 +72,10 @@ fn Plot.new(profile: Profile, width: Width) -> Plot {
   }
 
   potentials.append(profile.native.points.map(point => point.potential - criterion_pen.lift))
+  right = width - right_margin
+  margin_share = max(100, (right - left) / max_line_margin)
   Plot {
-    x: axis_around([profile.extent.from, profile.extent.to], 100, left, width - right_margin),
+    x: axis_around([profile.extent.from, profile.extent.to], margin_share, left, right),
     y: axis_around(potentials, 16, top, bottom),
   }
 }
