@@ -2,7 +2,6 @@
 
 ## Open questions for the owner
 - **Is it right to refuse a few more files than the ticket's rule for quoted cells does?** With three or more note columns, that rule alone loses rows, against rule 13. Under a header of six columns, `4,-750,,",","` and then `6,-620,,,",` are read as one row, whose cell with a line break has only four commas. The fifth is between the first two ditto marks. So the commas of such a cell count too, as "Reading the files" says, and that file is refused.
-- **Should `--halfway` reach into hatched pipe?** The ticket moves every end that has an off reading beyond it. Next to a gap, that would shade the gap and join the stretches on its two sides, against rule 5. So an end stays at its reading wherever the pipe to the next off reading is hatched. That also goes for a native gap that only begins past the halfway point, and for a next reading that's beyond the native survey's end. Reaching there needn't cross a gap, but the same meters would be both shaded and hatched, and in both totals.
 
 ## Rules that must always hold
 1. After alignment, a marker that both surveys share is exactly where the current survey has it.

@@ -35,7 +35,7 @@ An ordinary slip can clear bad pipe, so the command warns of four kinds. The pic
 | marker distances | alignment changes the distance between two neighboring shared markers by more than 10 m, and also by more than a tenth of the aligned distance |
 | impossible readings | any off reading is below -3000 mV. It still counts, so that pipe may look protected |
 
-Exactly half, exactly 10 m, exactly a tenth and exactly -3000 mV give no warning. **A smaller slip goes unnoticed,** such as minus signs that are missing from a third of a survey, or a marker that's 25 m out where the posts are 300 m apart. So does a wrong chainage for the only marker that two surveys share, since there's no distance to compare.
+Exactly half, exactly 10 m, exactly a tenth and exactly -3000 mV give no warning. **A smaller slip goes unnoticed,** such as minus signs that are missing from a third of a survey, a marker that's 25 m out where the posts are 300 m apart, or an off reading typed as -2620 for -620. So does a wrong chainage for the only marker that two surveys share, since there's no distance to compare. **With one shared marker, nothing checks a survey's direction** either, so one that was counted from the other end is compared with the wrong pipe.
 
 ## Reading the picture
 More negative potentials are higher up, and the off trace has to reach the dashed line. A shaded stretch goes from faint amber, for a worst shift just under 100 mV, to red, for none at all. Where stretches share a pixel, it has the worst one's shade, and no stronger than that one would alone. Hatching means that the shift is unknown. Each stretch also has a tab above the plot, gray if it's unknown, which shows even where the stretch is thinner than a pixel. In a browser, point at a stretch or a marker tick for its exact chainage.
