@@ -113,3 +113,27 @@ expect_count 1 "can't write the list" refusal
 { draw --list 2> refusal || echo "$?" > status; } | head -n 1 > /dev/null
 [ "$(cat status)" = 3 ]
 expect_count 1 "can't write the list" refusal
+
+# Half a million rows: near misses by turns, then a logger's -9999, in a file with no last line end.
+awk 'BEGIN {
+  header = "note,marker,chainage_m,potential_mv"
+  print header > "native.csv"; print header > "on.csv"; printf "%s", header > "off.csv"
+  for (i = 0; i < 500000; i++) {
+    post = i ? "" : "A"
+    printf ",%s,%d,-600\n", post, 2 * i > "native.csv"
+    printf ",%s,%d,-900\n", post, 2 * i > "on.csv"
+    printf "\n,%s,%d,%d", post, 2 * i, (i < 400000 ? -699 - 2 * (i % 2) : -9999) > "off.csv"
+  }
+}'
+draw --out crowded.svg 2> warnings
+expect_count 1 'the off survey ends in a digit' warnings
+expect_count 1 '100000 of 500000 readings below -3000 mV, the first at 800000 m' warnings
+expect_count 200000 'class=.shortfall' crowded.svg
+expect_count 1 "^<path [^>]* opacity='0.24'/>$" crowded.svg
+
+# Two ditto marks would swallow all but a few of those rows.
+sed '3s/^/"/; 499999s/^/"/' on.csv > dittos.csv
+status=0
+"$PROGRAM" --native native.csv --on dittos.csv --off off.csv 2> refusal || status=$?
+[ "$status" = 1 ]
+[ "$(cat refusal)" = 'shift-profile: dittos.csv: line 3: a quoted cell runs over other rows' ]
