@@ -1,7 +1,7 @@
 # Notes
 
 ## Open questions for the owner
-- **Is it right to refuse a few more files than the ticket's rule for quoted cells does?** With three or more note columns, that rule alone loses rows, against rule 13. Under a header of six columns, `4,-750,,",","` and then `6,-620,,,",` are read as one row, whose cell with a line break has only four commas. The fifth is between the first two ditto marks. So the commas of such a cell count too, as "Reading the files" says, and that file is refused.
+- **Is it right to refuse a few more files than the ticket's rule for quoted cells does?** With three or more note columns, that rule alone loses rows, against rule 13. Under a header of six columns, `4,-750,,",","` and then `6,-620,,,",` are read as one row, whose cell with a line break has only four commas. The fifth is between the first two ditto marks. So the commas of such a cell count too, as "Reading the files" says, and that file is refused. A swallowed row that was itself typed with too few commas can't be told from a note, and is still read as one.
 
 ## Rules that must always hold
 1. After alignment, a marker that both surveys share is exactly where the current survey has it.

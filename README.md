@@ -19,9 +19,9 @@ Each survey is a CSV file like this, in UTF-8. A row has a reading, a marker or 
     2.5,-615,
     3.75,,Road fence
 
-CSV takes two ditto marks (`"`) for the quotes around one cell, which would swallow the rows between them. So a survey is refused if a cell has a line break, and also at least as many commas as separate the header's columns. Commas between two more ditto marks in that row count too. A note on one line may have any number, and a longer one may have fewer than that. Rows that lack some of their commas can still pass for such a note.
+CSV takes two ditto marks (`"`) for the quotes around one cell, which would swallow the rows between them. So a survey is refused if a cell has a line break, and also at least as many commas as separate the header's columns. Commas between two more ditto marks in that row count too. A note on one line may have any number of commas. One on several lines is read if it's under that limit, so a swallowed row that was typed with too few commas can still pass for a note.
 
-A file that's cut inside its last number can clear bad pipe, as -60 for -600 does. So there's a warning, before any other, for each file whose very last character is a digit from 0 to 9. Sound files may end that way too, so the picture, the list and the exit code don't change. End the last line to be rid of it. A file that's cut anywhere else, such as just after a row, gets no such warning.
+A file that's cut inside its last number can clear bad pipe, as -60 for -600 does. So there's a warning, before any other, for each file whose very last character is a digit from 0 to 9. Sound files may end that way too, so the picture, the list and the exit code don't change. End the last line to be rid of it. A file that's cut after any other character, such as a line end or a comma, gets no such warning.
 
 Markers that the native survey and this year's don't share are reported on standard error, and so is pipe whose shift is unknown. The exit code is 0 if the picture or list was made, 1 if a survey is invalid or can't be aligned, 2 for a wrong option or an unreadable file, and 3 if the picture or the list couldn't be written. No list is printed if the surveys are refused or the picture can't be saved.
 
@@ -122,7 +122,7 @@ Most are claims on `Profile.new` in src/profile.stet, whose terms are in src/rul
 
 **The command**
 - The three surveys are never mixed up, and `--gap` and `--halfway` are used as given. The picture, the list and the warnings all come from the one profile that these rules are about.
-- There's a warning for each file that ends in a digit, and for no other file. These come first, with native before on before off, and only once the surveys have been aligned.
+- There's a warning for each file whose text, as it was read, ends in a digit, and for no other file. These come first, with native before on before off, and only once the surveys have been aligned.
 - For each marker that's in only one survey, there's a warning that names it and that survey. As many lines are logged as there are warnings, before any picture or list is printed or saved. That each line carries its warning is only tested.
 - With `--out`, a list is printed only after the saving step has succeeded. That it saves the picture, and under that name, is only tested.
 
