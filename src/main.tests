@@ -61,6 +61,21 @@ test "the picture shows the files' own numbers, by its labeled scales" with scen
   })
 }
 
+const golden_picture: [u8] = embed "golden/profile.svg"
+
+test "a picture with a little of everything is the same, byte for byte" with scenarios {
+  with_surveys(() => {
+    result = run_on(
+      "100,-600,A\n105,-600,\n108,,Old fence\n110,-600,\n115,-600,\n120,-600,B",
+      "0,-900,A\n10,-900,\n20,-900,\n30,-900,\n40,-900,B",
+      "0,-750,A\n4,-699,\n6,-750,\n10,-600,\n12,-640,\n28,-750,\n32,-699,\n36,-3001,\n40,-750,B",
+      "--width 1100",
+    )
+    expect result.exit_code == 0 and result.stdout == golden_picture.utf8_lossy()
+    expect result.stderr.contains("marker Old fence at 16 m is only in the native survey")
+  })
+}
+
 // Returns the whole number of meters that's at this pixel.
 fn meters(chart: Chart, x: F64) -> Int {
   List.filled_by(51, at => at).first_where(at => are_close(chart.x(1000 * at), x))
@@ -129,8 +144,8 @@ test "--width is from 1,100 to 1,000,000" with scenarios {
     expect Chart(run_command(surveys).stdout).svg.get("width") == "1400"
     expect run_command("{surveys} --width {each(1100, 1_000_000)} -o profile.svg")
       == CommandResult {}
-    expect run_command("{surveys} --width 1099").exit_code == 2
-    expect run_command("{surveys} --width 1000001").exit_code == 2
+    result = run_command("{surveys} --width {each(1099, 1_000_001)}")
+    expect result.exit_code == 2 and result.stdout == "" and result.stderr.contains("--width")
   })
 }
 
@@ -334,6 +349,13 @@ test "refuses surveys that can't be aligned" with scenarios {
   })
 }
 
+test "refuses a native survey that shares no marker with this year's" with scenarios {
+  with_surveys(() => {
+    expect run_on("0,-600,X\n10,-600,Y", "0,-900,A\n10,-900,B", "0,-750,A\n10,-750,B", "--list")
+      == refused("can't align the native survey with this year's: they share no marker")
+  })
+}
+
 fn refused(message: Str) -> CommandResult {
   CommandResult { exit_code: 1, stderr: "shift-profile: {message}\n" }
 }
@@ -502,6 +524,26 @@ test "the worst reading is the first with the least rounded shift" with scenario
         "total unknown,,,,0,,,,,,,",
         "whole line,,0,10,10,,,,,,,",
       ]
+  })
+}
+
+// The native potential is -600.5 mV at 5 m.
+test "a shift of 99.5 mV is listed as 99, here from a spreadsheet's export" with scenarios {
+  with_surveys(() => {
+    write_file(
+      "native.csv",
+      "\u{feff}Marker, Chainage_m,note,Potential_mV\r\n B ,110,wet,-601\r\n,,,\r\nA,100,,-600\r\n",
+    )
+    write_file("on.csv", "{header}0,-900,A\n10,-900,B\n")
+    write_file("off.csv", "{header}0,-700,A\n5,-700,\n10,-701,B\n")
+    result = run_command("{surveys} --list")
+    expect result.exit_code == 0
+    expect result.stdout.lines()[1..] == [
+      "short,1,5,5,0,5,99,-601,-700,-900,A,5",
+      "total short,,,,0,,,,,,,",
+      "total unknown,,,,0,,,,,,,",
+      "whole line,,0,10,10,,,,,,,",
+    ]
   })
 }
 
@@ -709,6 +751,27 @@ test "--halfway doesn't reach into a gap of the off survey" with scenarios {
   })
 }
 
+test "with --halfway, the stretches on either side of a gap grow away from it" with scenarios {
+  with_surveys(() => {
+    expect listed(
+      "0,-600,A\n10,-600,\n20,-600,\n30,-600,\n40,-600,B",
+      "0,-900,A\n10,-900,\n20,-900,\n30,-900,\n40,-900,B",
+      "0,-750,A\n8,-650,\n32,-630,\n40,-750,B",
+      "--halfway",
+    )
+      == [
+        "short,2,4,8,4,8,50,-600,-650,-900,A,8",
+        "unknown,,8,32,24,,,,,,A,8",
+        "short,1,32,36,4,32,30,-600,-630,-900,B,-8",
+        "total short,,,,8,,,,,,,",
+        "total unknown,,,,24,,,,,,,",
+        "whole line,,0,40,40,,,,,,,",
+      ]
+    expect run_command("{surveys} --list --halfway").stderr
+      == "shift-profile: the shift is unknown from 8 to 32 m, for lack of native or off readings\n"
+  })
+}
+
 test "--halfway doesn't reach into pipe that's hatched for lack of native readings" with scenarios {
   with_surveys(() => {
     // The native survey ends, or has a gap, before the halfway point at 7 m or after it.
@@ -793,6 +856,25 @@ test "refuses a survey whose ditto marks would swallow readings" with scenarios 
     )
     expect run_command("{surveys} --list")
       == refused("native.csv: line 3: a quoted cell runs over other rows")
+  })
+}
+
+test "the commas between other ditto marks count toward a swallowed row's" with scenarios {
+  with_surveys(() => {
+    write_file(
+      "off.csv",
+      "chainage_m,potential_mv,marker,soil,sky,note\n"
+        + "0,-750,A,,,\n4,-750,,\",\",\"\n6,-620,,,\",\n10,-750,B,,,\n",
+    )
+    expect run_command("{surveys} --list")
+      == refused("off.csv: line 3: a quoted cell runs over other rows")
+  })
+}
+
+test "refuses two readings at one chainage, however it's written" with scenarios {
+  with_surveys(() => {
+    write_file("off.csv", "{header}0,-750,A\n2.5,-650,\n2.50,-750,\n10,-750,B\n")
+    expect run_command("{surveys} --list") == refused("off.csv: there are two readings at 2.5 m")
   })
 }
 
