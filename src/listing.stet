@@ -4,10 +4,11 @@ part proofs/listing
 import ./landmarks { Landmarks, Location, are_off_posts }
 import ./listing_rules
 import ./profile { Post, Profile, Surveys }
+import ./ranking { by_rank }
 import ./report
 import ./rules
-import ./shortfall { Shortfall, Stretch, by_rank }
-import ./units { Millimeters, Millivolts }
+import ./shortfall { Shortfall }
+import ./units { Millimeters, Millivolts, Stretch }
 import ./walk { walked }
 
 // A short stretch's worst reading, with the three potentials at that spot.

@@ -1,7 +1,6 @@
 // Writes the list as CSV.
 import ./listing { Listing, Row }
-import ./shortfall { Stretch }
-import ./units { Millimeters, in_meters }
+import ./units { Millimeters, Stretch, in_meters }
 
 const header =
   "status,rank,from_m,to_m,length_m,worst_m,shift_mv,native_mv,off_mv,on_mv,marker,offset_m\n"

@@ -4,8 +4,9 @@ import ./landmarks { Location }
 import ./listing { Listing, Row, Worst }
 import ./profile { Profile, Surveys }
 import ./rules
-import ./shortfall { Shortfall, Stretch }
+import ./shortfall { Shortfall }
 import ./survey { Markers }
+import ./units { Stretch }
 import ./walk { Walk, walked }
 
 // Each shaded stretch has one short row, each hatched one has one unknown row, and that's all.

@@ -4,10 +4,11 @@ import shading { Rgb }
 import ./axis { Axis }
 import ./palette { css }
 import ./profile { Post, Profile }
+import ./ranking { by_rank }
 import ./report
-import ./shortfall { Shortfall, Stretch, by_rank, required_shift }
+import ./shortfall { Shortfall, required_shift }
 import ./trace { Point, Trace }
-import ./units { Millimeters, Millivolts, in_meters }
+import ./units { Millimeters, Millivolts, Stretch, in_meters }
 
 // In pixels. The heading and the legend need the least of these.
 pub type Width = Int where 1100 <= it <= 1_000_000

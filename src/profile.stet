@@ -3,11 +3,13 @@ part proofs/profile
 
 import ./alignment { Alignment, Unalignable, are_shared_markers, only_shared_markers_place }
 import ./doubt { Doubts }
+import ./hatching
+import ./pair { Pair, are_in_one_section, is_rising, pair_up }
 import ./rules
-import ./shortfall { Pair, Shortfall, Stretch }
+import ./shortfall { Shortfall }
 import ./survey { Markers, Survey }
 import ./trace { Trace }
-import ./units { Millimeters }
+import ./units { Millimeters, Stretch }
 import ./walk { Walk, walked }
 
 pub data Surveys { native: Survey, on: Survey, off: Survey }
@@ -94,18 +96,6 @@ fn extent_of(native: Trace, on: Trace, off: Trace, posts: [Post]) -> Stretch {
     + off.points.map(point => point.at)
   (some(from), some(to)) = (chainages.min(), chainages.max()) else panic("a survey has readings")
   Stretch { from, to }
-}
-
-// Returns the pipe that needs a verdict. No two crews stop at the very same spot, so the off survey
-// counts as reaching an end of the line if the step to it wouldn't be a gap.
-fn line_to_judge(extent: Stretch, off: Trace, max_step: Millimeters) -> Stretch {
-  require off.points.size > 0
-
-  (first, last) = (off.points[0].at, off.points[off.points.size - 1].at)
-  Stretch {
-    from: if first - extent.from > max_step { extent.from } else { first },
-    to: if extent.to - last > max_step { extent.to } else { last },
-  }
 }
 
 // Readings that are more than `max_step` apart have a gap between them. With `halfway`, each short
@@ -208,9 +198,9 @@ pub fn Profile.new(surveys: Surveys, max_step: Millimeters, halfway: Bool = fals
   // `halfway` has no say in the traces, which lets `halfway_keeps_each_stretch` compare two runs.
   claim if succeeds { are_traces_of(result, surveys, max_step) }
   claim if succeeds {
-    pairs = shortfall.pair_up(result.off, result.native)
-    shortfall.pair_up(result.off, result.native) returns _
-      and shortfall.is_rising(pairs)
+    pairs = pair_up(result.off, result.native)
+    pair_up(result.off, result.native) returns _
+      and is_rising(pairs)
       and shortfall.shortfalls(pairs, halfway) returns _
       and result.shortfalls == shortfall.shortfalls(pairs, halfway)
   }
@@ -232,9 +222,9 @@ pub fn Profile.new(surveys: Surveys, max_step: Millimeters, halfway: Bool = fals
   proof moving_passes_no_post(native, surveys.native, posts, native_alignment, current)
   proof moving_passes_no_post(on, surveys.on, posts, on_alignment, surveys.off.markers)
   prove rules.passes_no_post(off, surveys.off, posts)
-  pairs = shortfall.pair_up(off, native)
+  pairs = pair_up(off, native)
   shortfalls = shortfall.shortfalls(pairs, halfway)
-  prove shortfall.is_rising(pairs)
+  prove is_rising(pairs)
   spec native_walk = walked(surveys.native, native, max_step)
   spec off_walk = walked(surveys.off, off, max_step)
   proof pairs_follow_walks(pairs, surveys, native, off, max_step)
@@ -245,9 +235,9 @@ pub fn Profile.new(surveys: Surveys, max_step: Millimeters, halfway: Bool = fals
   }
 
   extent = extent_of(native, on, off, posts)
-  line = line_to_judge(extent, off, max_step)
+  line = hatching.line_to_judge(extent, off, max_step)
   proof hatching_follows_walks(pairs, line, extent, native_walk, off_walk)
-  unknown = shortfall.unknown_stretches(pairs, line)
+  unknown = hatching.unknown_stretches(pairs, line)
   doubts = Doubts {
     signs: doubt.missing_signs(:native, surveys.native)
       + doubt.missing_signs(:on, surveys.on)
@@ -275,7 +265,7 @@ pub proof fn halfway_keeps_each_stretch(surveys: Surveys, max_step: Millimeters)
   }
 
   if Profile(surveys, max_step, false) returns plain
-      and shortfall.pair_up(plain.off, plain.native) returns pairs {
+      and pair_up(plain.off, plain.native) returns pairs {
     shortfall.halfway_only_extends(pairs)
   }
 }

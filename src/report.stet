@@ -1,9 +1,10 @@
 // The words for what the engineer should know about the surveys.
 import ./doubt { Doubts, Impossible, MissingSigns, Span, Tally, lowest_off }
 import ./profile { Kind, Misaligned, Post, Profile, Surveys }
+import ./ranking { by_rank }
 import ./rules
-import ./shortfall { Stretch, by_rank, required_shift }
-import ./units { Millimeters, in_meters }
+import ./shortfall { required_shift }
+import ./units { Millimeters, Stretch, in_meters }
 
 pub fn describe_stretch(stretch: Stretch) -> Text {
   if stretch.from == stretch.to { return "at {in_meters(stretch.from)} m" }

@@ -3,9 +3,10 @@
 import ./alignment { Tie, are_neighbors, cannot_align, is_placed }
 import ./doubt { Impossible, MissingSigns, Span, Tally }
 import ./profile { Kind, Post, Profile, Surveys }
-import ./shortfall { Shortfall, Stretch }
+import ./shortfall { Shortfall }
 import ./survey { Markers, Reading, Survey }
 import ./trace { Trace }
+import ./units { Stretch }
 import ./walk { Walk }
 
 // The on survey is aligned to the off one, and the native survey to the markers of both.

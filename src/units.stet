@@ -3,6 +3,11 @@
 pub type Millimeters = Int
 pub type Millivolts = Int
 
+// The pipe between two chainages, which includes its ends.
+pub data Stretch { from: Millimeters, to: Millimeters }
+
+pub fn Stretch.length(self) -> Millimeters { @to - @from }
+
 // A distance as people read and write it.
 pub type Meters = Decimal(3)
 

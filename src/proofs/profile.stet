@@ -12,7 +12,7 @@ spec fn is_paired(pair: Pair, native: Walk) -> Bool {
 
 spec fn are_paired(pairs: [Pair], native: Walk, off: Walk) -> Bool {
   opaque
-  shortfall.is_rising(pairs)
+  is_rising(pairs)
     and native.is_in_order()
     and pairs.size == off.readings.size == off.points.size
     and (every i, pair in pairs {
@@ -22,8 +22,7 @@ spec fn are_paired(pairs: [Pair], native: Walk, off: Walk) -> Bool {
     })
     and every i in 1..pairs.size {
       if pairs[i - 1].native is not none and pairs[i].native is not none {
-        shortfall.are_in_one_section(pairs[i - 1], pairs[i])
-          != rules.have_gap_before(i, native, off)
+        are_in_one_section(pairs[i - 1], pairs[i]) != rules.have_gap_before(i, native, off)
       }
     }
 }
@@ -38,7 +37,7 @@ proof fn pairs_follow_walks(
   spec native_walk = walked(surveys.native, native, max_step)
   spec off_walk = walked(surveys.off, off, max_step)
 
-  require native_walk.is_traced(), off_walk.is_traced(), shortfall.is_rising(pairs)
+  require native_walk.is_traced(), off_walk.is_traced(), is_rising(pairs)
   require pairs.size == off.points.size
   require every i, pair in pairs {
     pair.off == off.points[i]
@@ -59,8 +58,7 @@ proof fn pairs_follow_walks(
 
   prove every i in 1..pairs.size {
     if pairs[i - 1].native is not none and pairs[i].native is not none {
-      shortfall.are_in_one_section(pairs[i - 1], pairs[i])
-        != rules.have_gap_before(i, native_walk, off_walk)
+      are_in_one_section(pairs[i - 1], pairs[i]) != rules.have_gap_before(i, native_walk, off_walk)
     }
   } by {
     walk.sections_differ_across_gaps(
@@ -140,11 +138,11 @@ proof fn hatching_follows_walks(
     == if off.starts_well_after(extent.from) { extent.from } else { pairs[0].off.at }
   require line.to
     == if off.stops_well_before(extent.to) { extent.to } else { pairs[pairs.size - 1].off.at }
-  claim if shortfall.unknown_stretches(pairs, line) returns hatched {
+  claim if hatching.unknown_stretches(pairs, line) returns hatched {
     rules.is_right_hatching(hatched, extent, native, off)
   }
 
-  if shortfall.unknown_stretches(pairs, line) returns hatched {
+  if hatching.unknown_stretches(pairs, line) returns hatched {
     prove rules.hatch_unknown_steps(hatched, native, off)
     prove every at: Int {
       if off.spans(at) and not (native.covers(at) and off.covers(at)) {
