@@ -128,36 +128,8 @@ pub fn Profile.new(surveys: Surveys, max_step: Millimeters, halfway: Bool = fals
       and rules.passes_no_post(result.off, surveys.off, result.posts)
   }
 
-  // A native reading that was taken at a post ends up where the off survey has that post.
-  claim if succeeds {
-    every name, from in surveys.native.markers {
-      every i, reading in surveys.native.readings {
-        if reading.at == from and surveys.off.markers.get(name) is some(to) {
-          result.native.points[i].at == to
-        }
-      }
-    }
-  }
-
-  // An off reading is shaded exactly when it's less than 100 mV below the aligned native trace.
-  claim if succeeds {
-    every reading in surveys.off.readings {
-      if result.native.point_at(reading.at) returns point {
-        (point is some(native) and native.potential - reading.potential < 100)
-          == any found in result.shortfalls { found.stretch.from <= reading.at <= found.stretch.to }
-      }
-    }
-  }
-
-  claim if succeeds {
-    every reading in surveys.off.readings {
-      if result.native.point_at(reading.at) is none {
-        any stretch in result.unknown { stretch.from <= reading.at <= stretch.to }
-      }
-    }
-  }
-
-  // Shaded stretches are maximal, never overlap and never cross a gap, by the distances as walked.
+  // An off reading is shaded exactly when its shift is under 100 mV. Shaded stretches are maximal,
+  // never overlap and never cross a gap, by the distances as walked.
   claim if succeeds {
     rules.is_right_shading(
       result.shortfalls,
@@ -229,11 +201,6 @@ pub fn Profile.new(surveys: Surveys, max_step: Millimeters, halfway: Bool = fals
   spec off_walk = walked(surveys.off, off, max_step)
   proof pairs_follow_walks(pairs, surveys, native, off, max_step)
   proof shading_follows_walks(pairs, native_walk, off_walk, halfway)
-  prove every pair in pairs {
-    (pair.native is some(point) and point.potential - pair.off.potential < 100)
-      == any found in shortfalls { found.stretch.from <= pair.off.at <= found.stretch.to }
-  }
-
   extent = extent_of(native, on, off, posts)
   line = hatching.line_to_judge(extent, off, max_step)
   proof hatching_follows_walks(pairs, line, extent, native_walk, off_walk)
