@@ -28,7 +28,7 @@ pub data Impossible { readings: Tally, first: Millimeters }
 
 pub data Doubts {
   signs: List<MissingSigns>,
-  swap: Tally?,  // the off readings that are at least as negative as the on trace
+  on_against_off: Tally?,  // the off readings that are at least as negative as the on trace
   spans: List<Span>,
   impossible: Impossible?,
 }
@@ -58,7 +58,7 @@ fn is_as_negative(off: Reading, on: Trace) -> Bool? {
   off.potential <= (try on.point_at(off.at)).potential
 }
 
-pub fn swap(on: Trace, off: Survey) -> Tally? {
+pub fn on_against_off(on: Trace, off: Survey) -> Tally? {
   claim every reading in off.readings { is_as_negative(reading, on) returns _ }
 
   compared = off.readings.map(reading => is_as_negative(reading, on))

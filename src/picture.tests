@@ -470,7 +470,7 @@ test "the longest caution fits at every width, and changes only the heading" {
 
   profile = Profile(surveys, 100_000)
   doubted = draw(profile, width)
-  no_doubts = Doubts { signs: [], swap: none, spans: [], impossible: none }
+  no_doubts = Doubts { signs: [], on_against_off: none, spans: [], impossible: none }
   trusted = draw(Profile { ..profile, doubts: no_doubts }, width)
   expect Chart(doubted).caution()
     == "Check the surveys: minus signs, on against off, marker distances, impossible readings."

@@ -159,7 +159,11 @@ pub fn Profile.new(surveys: Surveys, max_step: Millimeters, halfway: Bool = fals
   // Each kind of doubt is found exactly when its rule is met.
   claim if succeeds { rules.are_missing_signs(result.doubts.signs, surveys) }
   claim if succeeds {
-    rules.is_swap(result.doubts.swap, walked(surveys.on, result.on, max_step), surveys.off)
+    rules.is_on_against_off(
+      result.doubts.on_against_off,
+      walked(surveys.on, result.on, max_step),
+      surveys.off,
+    )
   }
 
   claim if succeeds { rules.are_all_distorted_spans(result.doubts.spans, surveys) }
@@ -209,14 +213,14 @@ pub fn Profile.new(surveys: Surveys, max_step: Millimeters, halfway: Bool = fals
     signs: doubt.missing_signs(:native, surveys.native)
       + doubt.missing_signs(:on, surveys.on)
       + doubt.missing_signs(:off, surveys.off),
-    swap: doubt.swap(on, surveys.off),
+    on_against_off: doubt.on_against_off(on, surveys.off),
     spans: doubt.distorted_spans(:native, native_alignment)
       + doubt.distorted_spans(:on, on_alignment),
     impossible: doubt.impossible_readings(surveys.off),
   }
 
   proof doubt.finds_missing_signs(surveys)
-  proof doubt.finds_swap(surveys.on, on, surveys.off, max_step)
+  proof doubt.finds_on_against_off(surveys.on, on, surveys.off, max_step)
   proof doubt.finds_all_distorted_spans(surveys, current, native_alignment, on_alignment)
   Profile { native, on, off, posts, extent, shortfalls, unknown, doubts }
 }

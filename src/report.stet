@@ -51,8 +51,8 @@ fn describe_signs(signs: MissingSigns) -> Text {
     + "are its minus signs missing?"
 }
 
-fn describe_swap(swap: Tally) -> Text {
-  "the off survey is at least as negative as the on survey at {describe_tally(swap)}: "
+fn describe_on_against_off(tally: Tally) -> Text {
+  "the off survey is at least as negative as the on survey at {describe_tally(tally)}: "
     + "are they swapped?"
 }
 
@@ -68,16 +68,19 @@ fn describe_impossible(impossible: Impossible) -> Text {
 }
 
 fn describe_doubts(doubts: Doubts) -> List<Text> {
-  spec first_span = doubts.signs.size + Int(doubts.swap is not none)
+  spec first_span = doubts.signs.size + Int(doubts.on_against_off is not none)
 
   claim result.size == first_span + doubts.spans.size + Int(doubts.impossible is not none)
   claim every i, signs in doubts.signs { result[i] == describe_signs(signs) }
-  claim if doubts.swap is some(swap) { result[doubts.signs.size] == describe_swap(swap) }
+  claim if doubts.on_against_off is some(tally) {
+    result[doubts.signs.size] == describe_on_against_off(tally)
+  }
+
   claim every i, span in doubts.spans { result[first_span + i] == describe_span(span) }
   claim if doubts.impossible is some(found) { result.last() == describe_impossible(found) }
 
   var lines = doubts.signs.map(describe_signs)
-  if doubts.swap is some(swap) { lines.push(describe_swap(swap)) }
+  if doubts.on_against_off is some(tally) { lines.push(describe_on_against_off(tally)) }
   lines.append(doubts.spans.map(describe_span))
   if doubts.impossible is some(found) { lines.push(describe_impossible(found)) }
   lines
@@ -161,14 +164,14 @@ pub fn caution(doubts: Doubts) -> Text? {
   claim (result is none) == describe_doubts(doubts).is_empty()
   claim if result is some(line) {
     line.contains("minus signs") == (doubts.signs.size > 0)
-      and line.contains("on against off") == (doubts.swap is not none)
+      and line.contains("on against off") == (doubts.on_against_off is not none)
       and line.contains("marker distances") == (doubts.spans.size > 0)
       and line.contains("impossible readings") == (doubts.impossible is not none)
   }
 
   var kinds = List<Text>()
   if not doubts.signs.is_empty() { kinds.push("minus signs") }
-  if doubts.swap is not none { kinds.push("on against off") }
+  if doubts.on_against_off is not none { kinds.push("on against off") }
   if not doubts.spans.is_empty() { kinds.push("marker distances") }
   if doubts.impossible is not none { kinds.push("impossible readings") }
   if kinds.is_empty() { return none }

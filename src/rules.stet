@@ -343,14 +343,14 @@ spec fn is_mostly_positive(survey: Survey) -> Bool {
 }
 
 // Of the off readings where the on survey has a potential, more than half are at least as negative.
-pub spec fn is_swap(swap: Tally?, on: Walk, off: Survey) -> Bool {
+pub spec fn is_on_against_off(found: Tally?, on: Walk, off: Survey) -> Bool {
   opaque
   total = off.readings.count(reading => on.covers(reading.at))
   count = off.readings.count(reading => {
     on.covers(reading.at) and not on.is_under(reading.at, reading.potential)
   })
 
-  match swap {
+  match found {
     some(tally) => 2 * count > total and tally.count == count and tally.total == total
     none => 2 * count <= total
   }

@@ -9,13 +9,13 @@ pub proof fn finds_missing_signs(surveys: Surveys) {
   }
 }
 
-pub proof fn finds_swap(on: Survey, trace: Trace, off: Survey, max_step: Int) {
+pub proof fn finds_on_against_off(on: Survey, trace: Trace, off: Survey, max_step: Int) {
   spec on_walk = walked(on, trace, max_step)
 
   require on_walk.is_traced()
   require every reading in off.readings { is_as_negative(reading, trace) returns _ }
 
-  claim if swap(trace, off) returns found { rules.is_swap(found, on_walk, off) }
+  claim if on_against_off(trace, off) returns found { rules.is_on_against_off(found, on_walk, off) }
 
   prove every reading in off.readings {
     is_as_negative(reading, trace) == due_answer(reading, on_walk)
