@@ -29,6 +29,14 @@ pub data Profile {
   doubts: Doubts,
 }
 
+// How the native and on surveys move onto the off survey's chainage, and where that puts the posts.
+pub data Alignments {
+  native: Alignment,
+  on: Alignment,
+  posts: List<Post>,
+  current: ProofOnly<Markers>,  // this year's markers, which the native survey is aligned to
+}
+
 pub data Misaligned {
   survey: Kind,
   reason: Unalignable,
@@ -87,6 +95,20 @@ fn merge(moving: Markers, alignment: Alignment, take fixed: Markers) -> Markers 
   fixed
 }
 
+// The on survey is aligned first, so that the native one can use the markers of both others.
+fn Alignments.new(surveys: Surveys) -> Alignments {
+  claim if fails { rules.is_unalignable(surveys) }
+  claim if succeeds { are_alignments_of(result, surveys) }
+  claim if succeeds { rules.lists_every_marker(result.posts, surveys) }
+
+  on = surveys.align(:on, surveys.on.markers, surveys.off.markers)
+  current_markers = merge(surveys.on.markers, on, surveys.off.markers)
+  spec current = current_markers
+  native = surveys.align(:native, surveys.native.markers, current_markers)
+  posts = surveys.posts(merge(surveys.native.markers, native, current_markers))
+  Alignments { native, on, posts, current: proof_only(current) }
+}
+
 fn extent_of(native: Trace, on: Trace, off: Trace, posts: [Post]) -> Stretch {
   claim rules.is_extent(result, native, on, off, posts)
 
@@ -101,128 +123,60 @@ fn extent_of(native: Trace, on: Trace, off: Trace, posts: [Post]) -> Stretch {
 // Readings that are more than `max_step` apart have a gap between them. With `halfway`, each short
 // stretch reaches halfway to the off readings beyond it.
 pub fn Profile.new(surveys: Surveys, max_step: Millimeters, halfway: Bool = false) -> Profile {
-  // src/rules.stet spells out the terms of these claims.
+  // There's a claim for each subject, and src/rules.stet spells it out.
   claim if fails { rules.is_unalignable(surveys) }
-  claim if succeeds { rules.is_aligned(result, surveys) }
-  claim if succeeds { rules.lists_every_marker(result.posts, surveys) }
-
+  claim if succeeds { rules.has_right_traces(result, surveys, max_step) }
+  claim if succeeds { rules.has_right_posts(result, surveys) }
   claim if succeeds {
-    every post in result.posts {
-      post.is_shared()
-        == (surveys.native.markers.has(post.name)
-          and (surveys.on.markers.has(post.name) or surveys.off.markers.has(post.name)))
-    }
+    rules.has_right_stretches(result, surveys, max_step, halfway)
   }
 
-  // Each trace keeps its survey's potentials, and is broken at that survey's gaps.
-  claim if succeeds {
-    walked(surveys.native, result.native, max_step).is_traced()
-      and walked(surveys.on, result.on, max_step).is_traced()
-      and walked(surveys.off, result.off, max_step).is_traced()
-  }
+  claim if succeeds { rules.has_right_doubts(result, surveys, max_step) }
 
-  // Shared markers land exactly, and chainage never runs backward past any marker.
-  claim if succeeds {
-    rules.passes_no_post(result.native, surveys.native, result.posts)
-      and rules.passes_no_post(result.on, surveys.on, result.posts)
-      and rules.passes_no_post(result.off, surveys.off, result.posts)
-  }
-
-  // An off reading is shaded exactly when its shift is under 100 mV. Shaded stretches are maximal,
-  // never overlap and never cross a gap, by the distances as walked.
-  claim if succeeds {
-    rules.is_right_shading(
-      result.shortfalls,
-      walked(surveys.native, result.native, max_step),
-      walked(surveys.off, result.off, max_step),
-      halfway,
-    )
-  }
-
-  claim if succeeds {
-    rules.is_extent(result.extent, result.native, result.on, result.off, result.posts)
-  }
-
-  // All the pipe whose shift is unknown is hatched, and no other.
-  claim if succeeds {
-    rules.is_right_hatching(
-      result.unknown,
-      result.extent,
-      walked(surveys.native, result.native, max_step),
-      walked(surveys.off, result.off, max_step),
-    )
-  }
-
-  // No meter is counted both as short and as unknown.
-  claim if succeeds { rules.shade_no_hatching(result.shortfalls, result.unknown) }
-
-  // Each kind of doubt is found exactly when its rule is met.
-  claim if succeeds { rules.are_missing_signs(result.doubts.signs, surveys) }
-  claim if succeeds {
-    rules.is_on_against_off(
-      result.doubts.on_against_off,
-      walked(surveys.on, result.on, max_step),
-      surveys.off,
-    )
-  }
-
-  claim if succeeds { rules.are_all_distorted_spans(result.doubts.spans, surveys) }
-  claim if succeeds {
-    rules.are_impossible_readings(result.doubts.impossible, surveys.off)
-  }
-
-  // `halfway` has no say in the traces, which lets `halfway_keeps_each_stretch` compare two runs.
+  // These two are no rules. They let `halfway_keeps_each_stretch` compare two runs.
   claim if succeeds { are_traces_of(result, surveys, max_step) }
-  claim if succeeds {
-    pairs = pair_up(result.off, result.native)
-    pair_up(result.off, result.native) returns _
-      and is_rising(pairs)
-      and shortfall.shortfalls(pairs, halfway) returns _
-      and result.shortfalls == shortfall.shortfalls(pairs, halfway)
-  }
+  claim if succeeds { are_shortfalls_of(result, halfway) }
 
-  on_alignment = surveys.align(:on, surveys.on.markers, surveys.off.markers)
-  current_markers = merge(surveys.on.markers, on_alignment, surveys.off.markers)
-  spec current = current_markers
-  native_alignment = surveys.align(:native, surveys.native.markers, current_markers)
-  posts = surveys.posts(merge(surveys.native.markers, native_alignment, current_markers))
-  prove rules.lists_every_marker(posts, surveys)  // This is quick here, and slow at the end.
-
-  native = Trace(surveys.native, max_step).aligned(native_alignment)
-  on = Trace(surveys.on, max_step).aligned(on_alignment)
+  alignments = Alignments(surveys)
+  native = Trace(surveys.native, max_step).aligned(alignments.native)
+  on = Trace(surveys.on, max_step).aligned(alignments.on)
   off = Trace(surveys.off, max_step)
-  prove rules.is_moved(native, surveys.native, current) by {
-    moves_by_shared_markers(native, surveys.native, native_alignment, current)
-  }
+  extent = extent_of(native, on, off, alignments.posts)
 
-  proof moving_passes_no_post(native, surveys.native, posts, native_alignment, current)
-  proof moving_passes_no_post(on, surveys.on, posts, on_alignment, surveys.off.markers)
-  prove rules.passes_no_post(off, surveys.off, posts)
   pairs = pair_up(off, native)
   shortfalls = shortfall.shortfalls(pairs, halfway)
-  prove is_rising(pairs)
-  spec native_walk = walked(surveys.native, native, max_step)
-  spec off_walk = walked(surveys.off, off, max_step)
-  proof pairs_follow_walks(pairs, surveys, native, off, max_step)
-  proof shading_follows_walks(pairs, native_walk, off_walk, halfway)
-  extent = extent_of(native, on, off, posts)
   line = hatching.line_to_judge(extent, off, max_step)
-  proof hatching_follows_walks(pairs, line, extent, native_walk, off_walk)
   unknown = hatching.unknown_stretches(pairs, line)
   doubts = Doubts {
     signs: doubt.missing_signs(:native, surveys.native)
       + doubt.missing_signs(:on, surveys.on)
       + doubt.missing_signs(:off, surveys.off),
     on_against_off: doubt.on_against_off(on, surveys.off),
-    spans: doubt.distorted_spans(:native, native_alignment)
-      + doubt.distorted_spans(:on, on_alignment),
+    spans: doubt.distorted_spans(:native, alignments.native)
+      + doubt.distorted_spans(:on, alignments.on),
     impossible: doubt.impossible_readings(surveys.off),
   }
 
   proof doubt.finds_missing_signs(surveys)
   proof doubt.finds_on_against_off(surveys.on, on, surveys.off, max_step)
-  proof doubt.finds_all_distorted_spans(surveys, current, native_alignment, on_alignment)
-  Profile { native, on, off, posts, extent, shortfalls, unknown, doubts }
+  proof doubt.finds_all_distorted_spans(
+    surveys, alignments.current, alignments.native, alignments.on,
+  )
+  spec used = alignments
+  profile = Profile {
+    native,
+    on,
+    off,
+    posts: take alignments.posts,
+    extent,
+    shortfalls,
+    unknown,
+    doubts,
+  }
+
+  proof traces_follow_markers(profile, surveys, used)
+  proof stretches_follow_walks(profile, surveys, pairs, line, max_step, halfway)
+  profile
 }
 
 // There are just as many short stretches with `halfway`, and each keeps its worst reading.
@@ -239,4 +193,14 @@ pub proof fn halfway_keeps_each_stretch(surveys: Surveys, max_step: Millimeters)
       and pair_up(plain.off, plain.native) returns pairs {
     shortfall.halfway_only_extends(pairs)
   }
+}
+
+// The ties are the shared markers, and each post is where those put it.
+pub spec fn are_alignments_of(alignments: Alignments, surveys: Surveys) -> Bool {
+  are_shared_markers(alignments.on.ties, surveys.on.markers, surveys.off.markers)
+    and rules.are_merged(alignments.current, surveys.on.markers, surveys.off.markers)
+    and are_shared_markers(alignments.native.ties, surveys.native.markers, alignments.current)
+    and every post in alignments.posts {
+      rules.is_merged_at(post.name, post.at, surveys.native.markers, alignments.current)
+    }
 }

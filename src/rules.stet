@@ -1,5 +1,5 @@
 // What `Profile.new` claims of the profile. These speak only of the surveys as they were walked
-// and of what's drawn, and call none of the code that they judge.
+// and of what's drawn, and never use the code that they judge to work out the right answer.
 import ./alignment { Tie, are_neighbors, cannot_align, is_placed }
 import ./doubt { Impossible, MissingSigns, Span, Tally }
 import ./profile { Kind, Post, Profile, Surveys }
@@ -7,7 +7,52 @@ import ./shortfall { Shortfall }
 import ./survey { Markers, Reading, Survey }
 import ./trace { Trace }
 import ./units { Stretch }
-import ./walk { Walk }
+import ./walk { Walk, walked }
+
+// Each trace is aligned, keeps its survey's potentials, and is broken at that survey's gaps. Shared
+// markers land exactly, and chainage never runs backward past any marker.
+pub spec fn has_right_traces(profile: Profile, surveys: Surveys, max_step: Int) -> Bool {
+  is_aligned(profile, surveys)
+    and walked(surveys.native, profile.native, max_step).is_traced()
+    and walked(surveys.on, profile.on, max_step).is_traced()
+    and walked(surveys.off, profile.off, max_step).is_traced()
+    and passes_no_post(profile.native, surveys.native, profile.posts)
+    and passes_no_post(profile.on, surveys.on, profile.posts)
+    and passes_no_post(profile.off, surveys.off, profile.posts)
+}
+
+// Every marker has its post, which is shared exactly when native and this year's surveys have it.
+pub spec fn has_right_posts(profile: Profile, surveys: Surveys) -> Bool {
+  lists_every_marker(profile.posts, surveys) and every post in profile.posts {
+    post.is_shared()
+      == (surveys.native.markers.has(post.name)
+        and (surveys.on.markers.has(post.name) or surveys.off.markers.has(post.name)))
+  }
+}
+
+// Just the short readings are shaded, just the unknown pipe is hatched, and no meter is both.
+pub spec fn has_right_stretches(
+  profile: Profile,
+  surveys: Surveys,
+  max_step: Int,
+  halfway: Bool,
+) -> Bool {
+  native = walked(surveys.native, profile.native, max_step)
+  off = walked(surveys.off, profile.off, max_step)
+  is_extent(profile.extent, profile.native, profile.on, profile.off, profile.posts)
+    and is_right_shading(profile.shortfalls, native, off, halfway)
+    and is_right_hatching(profile.unknown, profile.extent, native, off)
+    and shade_no_hatching(profile.shortfalls, profile.unknown)
+}
+
+// Each kind of doubt is found exactly when its rule is met.
+pub spec fn has_right_doubts(profile: Profile, surveys: Surveys, max_step: Int) -> Bool {
+  on = walked(surveys.on, profile.on, max_step)
+  are_missing_signs(profile.doubts.signs, surveys)
+    and is_on_against_off(profile.doubts.on_against_off, on, surveys.off)
+    and are_all_distorted_spans(profile.doubts.spans, surveys)
+    and are_impossible_readings(profile.doubts.impossible, surveys.off)
+}
 
 // The on survey is aligned to the off one, and the native survey to the markers of both.
 pub spec fn is_aligned(profile: Profile, surveys: Surveys) -> Bool {

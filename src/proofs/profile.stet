@@ -1,5 +1,57 @@
-// Carries what's claimed of a list of pairs over to the surveys as they were walked.
+// Carries what's claimed of the alignments and the pairs over to the surveys as they were walked.
 part of profile
+
+proof fn traces_follow_markers(profile: Profile, surveys: Surveys, by: Alignments) {
+  require are_alignments_of(by, surveys), profile.posts == by.posts
+  require is_placed_by(profile.native, surveys.native, by.native)
+  require is_placed_by(profile.on, surveys.on, by.on)
+  require rules.is_unmoved(profile.off, surveys.off)
+  claim rules.is_aligned(profile, surveys)
+  claim rules.passes_no_post(profile.native, surveys.native, profile.posts)
+  claim rules.passes_no_post(profile.on, surveys.on, profile.posts)
+  claim rules.passes_no_post(profile.off, surveys.off, profile.posts)
+
+  moves_by_shared_markers(profile.native, surveys.native, by.native, by.current)
+  moves_by_shared_markers(profile.on, surveys.on, by.on, surveys.off.markers)
+  moving_passes_no_post(profile.native, surveys.native, profile.posts, by.native, by.current)
+  moving_passes_no_post(profile.on, surveys.on, profile.posts, by.on, surveys.off.markers)
+}
+
+proof fn stretches_follow_walks(
+  profile: Profile,
+  surveys: Surveys,
+  pairs: [Pair],
+  line: Stretch,
+  max_step: Int,
+  halfway: Bool,
+) {
+  spec native = walked(surveys.native, profile.native, max_step)
+  spec off = walked(surveys.off, profile.off, max_step)
+
+  require native.is_traced(), off.is_traced(), rules.is_unmoved(profile.off, surveys.off)
+  require 0 < pairs.size == profile.off.points.size
+  require every i, pair in pairs {
+    pair.off == profile.off.points[i]
+      and profile.native.point_at(pair.off.at) returns _
+      and pair.native == profile.native.point_at(pair.off.at)
+  }
+
+  require shortfall.shortfalls(pairs, halfway) returns _
+  require profile.shortfalls == shortfall.shortfalls(pairs, halfway)
+  require hatching.line_to_judge(profile.extent, profile.off, max_step) returns _
+  require line == hatching.line_to_judge(profile.extent, profile.off, max_step)
+  require hatching.unknown_stretches(pairs, line) returns _
+  require profile.unknown == hatching.unknown_stretches(pairs, line)
+  require rules.is_extent(profile.extent, profile.native, profile.on, profile.off, profile.posts)
+
+  claim rules.has_right_stretches(profile, surveys, max_step, halfway)
+
+  prove is_rising(pairs)
+  pairs_follow_walks(pairs, surveys, profile.native, profile.off, max_step)
+  shading_follows_walks(pairs, native, off, halfway)
+  hatching_follows_walks(pairs, line, profile.extent, native, off)
+  shading_avoids_hatching(pairs, line, halfway)
+}
 
 // The pair has the native survey's potential, rounded down, wherever that has one.
 spec fn is_paired(pair: Pair, native: Walk) -> Bool {
@@ -160,13 +212,24 @@ proof fn hatching_follows_walks(
   }
 }
 
-proof fn moves_by_shared_markers(trace: Trace, survey: Survey, by: Alignment, fixed: Markers) {
-  require are_shared_markers(by.ties, survey.markers, fixed)
-  require trace.points.size == survey.readings.size
-  require every i, reading in survey.readings {
+proof fn shading_avoids_hatching(pairs: [Pair], line: Stretch, halfway: Bool) {
+  require is_rising(pairs), 0 < pairs.size <= 1 << 48
+  require line.from <= pairs[0].off.at, pairs[pairs.size - 1].off.at <= line.to
+  claim if shortfall.shortfalls(pairs, halfway) returns shaded
+      and hatching.unknown_stretches(pairs, line) returns hatched {
+    rules.shade_no_hatching(shaded, hatched)
+  }
+}
+
+spec fn is_placed_by(trace: Trace, survey: Survey, by: Alignment) -> Bool {
+  trace.points.size == survey.readings.size and every i, reading in survey.readings {
     by.place(reading.at) returns _ and trace.points[i].at == by.place(reading.at)
   }
+}
 
+proof fn moves_by_shared_markers(trace: Trace, survey: Survey, by: Alignment, fixed: Markers) {
+  require are_shared_markers(by.ties, survey.markers, fixed)
+  require is_placed_by(trace, survey, by)
   claim every i, reading in survey.readings {
     alignment.is_placed(reading.at, trace.points[i].at, survey.markers, fixed)
   } by {
@@ -231,4 +294,12 @@ spec fn are_traces_of(profile: Profile, surveys: Surveys, max_step: Millimeters)
     and profile.native == Trace(surveys.native, max_step).aligned(native_alignment)
     and profile.on == Trace(surveys.on, max_step).aligned(on_alignment)
     and profile.off == Trace(surveys.off, max_step)
+}
+
+// So does this, for the shading.
+spec fn are_shortfalls_of(profile: Profile, halfway: Bool) -> Bool {
+  pair_up(profile.off, profile.native) returns _
+    and is_rising(pair_up(profile.off, profile.native))
+    and shortfall.shortfalls(pair_up(profile.off, profile.native), halfway) returns _
+    and profile.shortfalls == shortfall.shortfalls(pair_up(profile.off, profile.native), halfway)
 }
