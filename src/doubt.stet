@@ -2,7 +2,7 @@
 part proofs/doubt
 
 import ./alignment { Alignment, Tie, are_shared_markers }
-import ./profile { Kind, Surveys }
+import ./profile { Alignments, Kind, Surveys, are_alignments_of }
 import ./rules
 import ./survey { Markers, Reading, Survey }
 import ./trace { Trace }
@@ -33,6 +33,16 @@ pub data Doubts {
   impossible: Impossible?,
 }
 
+// `on` is the on survey's trace after alignment. Each of these four functions claims its own rule.
+pub fn Doubts.new(surveys: Surveys, alignments: Alignments, on: Trace) -> Doubts {
+  Doubts {
+    signs: missing_signs(surveys),
+    on_against_off: on_against_off(surveys, on),
+    spans: distorted_spans(surveys, alignments),
+    impossible: impossible_readings(surveys.off),
+  }
+}
+
 pub fn Span.walked_length(self) -> Millimeters { @end.from - @start.from }
 pub fn Span.aligned_length(self) -> Millimeters { @end.to - @start.to }
 
@@ -43,7 +53,7 @@ fn Span.is_distorted(self) -> Bool {
 
 fn Tally.is_majority(self) -> Bool { 2 * @count > @total }
 
-pub fn missing_signs(kind: Kind, survey: Survey) -> List<MissingSigns> {
+fn missing_signs_in(kind: Kind, survey: Survey) -> List<MissingSigns> {
   positive = Tally {
     count: survey.readings.count(reading => reading.potential > 0),
     total: survey.readings.size,
@@ -52,16 +62,32 @@ pub fn missing_signs(kind: Kind, survey: Survey) -> List<MissingSigns> {
   if positive.is_majority() { [MissingSigns { survey: kind, positive }] } else { [] }
 }
 
+fn missing_signs(surveys: Surveys) -> List<MissingSigns> {
+  claim rules.are_missing_signs(result, surveys)
+
+  missing_signs_in(:native, surveys.native)
+    + missing_signs_in(:on, surveys.on)
+    + missing_signs_in(:off, surveys.off)
+}
+
 // Returns none where the on trace has no potential. Elsewhere that's rounded down, so it's under a
 // whole number of millivolts exactly when the unrounded one is.
 fn is_as_negative(off: Reading, on: Trace) -> Bool? {
   off.potential <= (try on.point_at(off.at)).potential
 }
 
-pub fn on_against_off(on: Trace, off: Survey) -> Tally? {
-  claim every reading in off.readings { is_as_negative(reading, on) returns _ }
+fn on_against_off(surveys: Surveys, on: Trace) -> Tally? {
+  claim every max_step: Int {
+    on_walk = walked(surveys.on, on, max_step)
+    if on_walk.is_traced() { rules.is_on_against_off(result, on_walk, surveys.off) }
+  } by {
+    if walked(surveys.on, on, max_step).is_traced() {
+      answers_follow_walk(surveys.on, on, surveys.off, max_step)
+      counts_due_answers(surveys.off.readings, walked(surveys.on, on, max_step))
+    }
+  }
 
-  compared = off.readings.map(reading => is_as_negative(reading, on))
+  compared = surveys.off.readings.map(reading => is_as_negative(reading, on))
   as_negative = Tally {
     count: compared.count(answer => answer == true),
     total: compared.count(answer => answer is not none),
@@ -70,7 +96,7 @@ pub fn on_against_off(on: Trace, off: Survey) -> Tally? {
   if as_negative.is_majority() { as_negative } else { none }
 }
 
-pub fn distorted_spans(kind: Kind, alignment: Alignment) -> List<Span> {
+fn distorted_spans_in(kind: Kind, alignment: Alignment) -> List<Span> {
   claim are_spans_of_ties(result, kind, alignment.ties, alignment.ties.size)
 
   var spans = List<Span>()
@@ -82,9 +108,19 @@ pub fn distorted_spans(kind: Kind, alignment: Alignment) -> List<Span> {
   spans
 }
 
+fn distorted_spans(surveys: Surveys, alignments: Alignments) -> List<Span> {
+  claim if are_alignments_of(alignments, surveys) {
+    rules.are_all_distorted_spans(result, surveys)
+  } by {
+    spans_follow_markers(surveys, alignments)
+  }
+
+  distorted_spans_in(:native, alignments.native) + distorted_spans_in(:on, alignments.on)
+}
+
 fn is_impossible(off: Reading) -> Bool { off.potential < lowest_off }
 
-pub fn impossible_readings(off: Survey) -> Impossible? {
+fn impossible_readings(off: Survey) -> Impossible? {
   claim rules.are_impossible_readings(result, off)
 
   first = try off.readings.first_where(is_impossible)

@@ -147,21 +147,8 @@ pub fn Profile.new(surveys: Surveys, max_step: Millimeters, halfway: Bool = fals
   shortfalls = shortfall.shortfalls(pairs, halfway)
   line = hatching.line_to_judge(extent, off, max_step)
   unknown = hatching.unknown_stretches(pairs, line)
-  doubts = Doubts {
-    signs: doubt.missing_signs(:native, surveys.native)
-      + doubt.missing_signs(:on, surveys.on)
-      + doubt.missing_signs(:off, surveys.off),
-    on_against_off: doubt.on_against_off(on, surveys.off),
-    spans: doubt.distorted_spans(:native, alignments.native)
-      + doubt.distorted_spans(:on, alignments.on),
-    impossible: doubt.impossible_readings(surveys.off),
-  }
+  doubts = Doubts(surveys, alignments, on)
 
-  proof doubt.finds_missing_signs(surveys)
-  proof doubt.finds_on_against_off(surveys.on, on, surveys.off, max_step)
-  proof doubt.finds_all_distorted_spans(
-    surveys, alignments.current, alignments.native, alignments.on,
-  )
   spec used = alignments
   profile = Profile {
     native,

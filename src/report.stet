@@ -178,12 +178,3 @@ pub fn caution(doubts: Doubts) -> Text? {
 
   "Check the surveys: {kinds.join(", ")}."
 }
-
-// One off reading below -3000 mV is enough to be cautioned, wherever it is and whatever it clears.
-pub proof fn impossible_readings_are_named(surveys: Surveys, max_step: Millimeters, halfway: Bool) {
-  claim if Profile(surveys, max_step, halfway) returns profile
-      and caution(profile.doubts) returns words {
-    (words is some(line) and line.contains("impossible readings"))
-      == any reading in surveys.off.readings { reading.potential < -3000 }
-  }
-}

@@ -1,21 +1,14 @@
-// Shows that each kind of doubt follows its rule, on the surveys as they were walked.
+// The lemmas behind the claims in doubt.stet.
 part of doubt
 
-pub proof fn finds_missing_signs(surveys: Surveys) {
-  claim if missing_signs(:native, surveys.native) returns native
-      and missing_signs(:on, surveys.on) returns on
-      and missing_signs(:off, surveys.off) returns off {
-    rules.are_missing_signs(native + on + off, surveys)
-  }
-}
-
-pub proof fn finds_on_against_off(on: Survey, trace: Trace, off: Survey, max_step: Int) {
+proof fn answers_follow_walk(on: Survey, trace: Trace, off: Survey, max_step: Int) {
   spec on_walk = walked(on, trace, max_step)
 
   require on_walk.is_traced()
   require every reading in off.readings { is_as_negative(reading, trace) returns _ }
 
-  claim if on_against_off(trace, off) returns found { rules.is_on_against_off(found, on_walk, off) }
+  claim off.readings.map(reading => is_as_negative(reading, trace))
+    == off.readings.map(reading => due_answer(reading, on_walk))
 
   prove every reading in off.readings {
     is_as_negative(reading, trace) == due_answer(reading, on_walk)
@@ -23,10 +16,6 @@ pub proof fn finds_on_against_off(on: Survey, trace: Trace, off: Survey, max_ste
     walk.covers_as_walked(on, trace, max_step, reading.at)
     walk.rounding_changes_no_side(on, trace, max_step, reading.at, reading.potential)
   }
-
-  prove off.readings.map(reading => is_as_negative(reading, trace))
-    == off.readings.map(reading => due_answer(reading, on_walk))
-  counts_due_answers(off.readings, on_walk)
 }
 
 // Counting the answers is the same as counting the readings that give them.
@@ -66,37 +55,35 @@ spec fn is_distorted_before(ties: [Tie], i: Int) -> Bool {
     and rules.changes_too_much(ties[i].from - ties[i - 1].from, ties[i].to - ties[i - 1].to)
 }
 
-proof fn finds_distorted_spans(kind: Kind, by: Alignment, moving: Markers, fixed: Markers) {
+proof fn spans_follow_ties(kind: Kind, by: Alignment, moving: Markers, fixed: Markers) {
   require are_shared_markers(by.ties, moving, fixed)
-  claim if distorted_spans(kind, by) returns spans {
+  claim if distorted_spans_in(kind, by) returns spans {
     rules.are_distorted_spans(spans, kind, moving, fixed)
   }
 }
 
-pub proof fn finds_all_distorted_spans(
-  surveys: Surveys,
-  current: Markers,
-  native_alignment: Alignment,
-  on_alignment: Alignment,
-) {
-  require rules.are_merged(current, surveys.on.markers, surveys.off.markers)
-  require are_shared_markers(native_alignment.ties, surveys.native.markers, current)
-  require are_shared_markers(on_alignment.ties, surveys.on.markers, surveys.off.markers)
-  claim if distorted_spans(:native, native_alignment) returns native
-      and distorted_spans(:on, on_alignment) returns on {
+proof fn spans_follow_markers(surveys: Surveys, alignments: Alignments) {
+  require are_alignments_of(alignments, surveys)
+  claim if distorted_spans_in(:native, alignments.native) returns native
+      and distorted_spans_in(:on, alignments.on) returns on {
     rules.are_all_distorted_spans(native + on, surveys)
   }
 
-  finds_distorted_spans(:native, native_alignment, surveys.native.markers, current)
+  spans_follow_ties(:native, alignments.native, surveys.native.markers, alignments.current)
 
   // The on survey's spans are found in the same way, against the off survey's markers.
-  finds_distorted_spans(:on, on_alignment, surveys.on.markers, surveys.off.markers)
+  spans_follow_ties(:on, alignments.on, surveys.on.markers, surveys.off.markers)
 
   // The list splits where the native survey's spans end.
-  if distorted_spans(:native, native_alignment) returns native
-      and distorted_spans(:on, on_alignment) returns on {
+  if distorted_spans_in(:native, alignments.native) returns native
+      and distorted_spans_in(:on, alignments.on) returns on {
     spans = native + on
-    prove rules.are_distorted_spans(spans[..native.size], :native, surveys.native.markers, current)
+    prove rules.are_distorted_spans(
+      spans[..native.size],
+      :native,
+      surveys.native.markers,
+      alignments.current,
+    )
     prove rules.are_distorted_spans(
       spans[native.size..],
       :on,
