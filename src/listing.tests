@@ -156,5 +156,5 @@ test "halfway ends change no place to dig, and no warning" (places: Places) {
   (surveys, gap) = (surveys_of(places), each(max_step, 9))
   (plain, halfway) = (Profile(surveys, gap), Profile(surveys, gap, halfway: true))
   expect places_to_dig(halfway) == places_to_dig(plain)
-  expect report.warnings(halfway) == report.warnings(plain)
+  expect report.warnings(halfway, Set()) == report.warnings(plain, Set())
 }

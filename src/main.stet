@@ -6,7 +6,7 @@ import system
 import ./listing { Listing }
 import ./listing_csv
 import ./picture
-import ./profile { Profile, Surveys }
+import ./profile { Kind, Profile, Surveys }
 import ./report
 import ./survey { Survey }
 import ./units { Meters }
@@ -37,6 +37,11 @@ Options is cli.Cli {
   halfway as "--halfway"
 }
 
+data Inputs {
+  surveys: Surveys,
+  maybe_cut: Set<Kind>,  // those whose files end in a digit, and may have lost the rest of a number
+}
+
 // Why a run stopped, with its exit code.
 table Cause   | exit_code: u8 {
   bad_surveys | 1
@@ -55,22 +60,31 @@ fn read_survey(file: cli.File) -> Text {
   io.read_text(file.path()) catch e { fail Failure { cause: :unreadable, message: "{e}" } }
 }
 
-// A file that ends in a digit may have lost the rest of its last number.
-data Loaded { survey: Survey, ends_in_digit: Bool }
-
-fn load(file: cli.File) -> Loaded {
-  claim if succeeds {
-    last read_survey(source) returned whole
-      and source == file
-      and result.ends_in_digit == (whole.size > 0 and '0' <= whole[whole.size - 1] <= '9')
-  }
-
+// Adds `kind` to `maybe_cut` if the file ends in a digit.
+fn load(file: cli.File, kind: Kind, edit maybe_cut: Set<Kind>) -> Survey {
   text = read_survey(file)
-  parsed = survey.parse(text) catch e {
+  if text.bytes.last() is some(byte) and byte.is_digit() { maybe_cut.add(kind) }
+  survey.parse(text) catch e {
     fail Failure { cause: :bad_surveys, message: "{file.path()}: {e.message}" }
   }
+}
 
-  Loaded { survey: parsed, ends_in_digit: text.bytes.last() is some(byte) and byte.is_digit() }
+fn load_inputs(options: Options) -> Inputs {
+  // Each survey comes from its own option's file, and so does what's said of its end.
+  claim if succeeds {
+    was_read(options.native, result.surveys.native, result.maybe_cut.has(:native))
+      and was_read(options.on, result.surveys.on, result.maybe_cut.has(:on))
+      and was_read(options.off, result.surveys.off, result.maybe_cut.has(:off))
+  }
+
+  var maybe_cut = Set<Kind>()
+  surveys = Surveys {
+    native: load(options.native, :native, edit maybe_cut),
+    on: load(options.on, :on, edit maybe_cut),
+    off: load(options.off, :off, edit maybe_cut),
+  }
+
+  Inputs { surveys, maybe_cut }
 }
 
 fn refuse_to_overwrite_surveys(options: Options) {
@@ -96,75 +110,29 @@ fn warn(warnings: [Text]) {
 }
 
 fn run(options: Options) {
-  // Each survey comes from its own option's file, and the gap and the ends are as asked for.
+  // The rules were proved of one profile, which is made as asked. All the output comes from it.
   claim before Profile.new(surveys, max_step, halfway) {
-    max_step == options.gap.units
-      and halfway == options.halfway
-      and (any load(file) returned loaded {
-        file == options.native and identical(loaded.survey, surveys.native)
-      })
-      and (any load(file) returned loaded {
-        file == options.on and identical(loaded.survey, surveys.on)
-      })
-      and (any load(file) returned loaded {
-        file == options.off and identical(loaded.survey, surveys.off)
-      })
+    are_loaded(surveys, options) and max_step == options.gap.units and halfway == options.halfway
   }
 
-  // What's drawn is the very profile that the rules were proved of.
-  claim before picture.draw(drawn, _) { last Profile.new returned made and identical(made, drawn) }
+  claim before warn(lines) { are_the_warnings(lines) }
+  claim before picture.draw(drawn, _) { is_the_profile(drawn) }
+  claim before Listing.new(listed) { is_the_profile(listed) }
+  claim before io.write_stdout(printed) { is_the_list(printed) }
 
-  // So is what's listed, and that list is what's printed.
-  claim before Listing.new(listed) { last Profile.new returned made and identical(made, listed) }
-  claim before io.write_stdout(printed) {
-    last Listing.new returned made
-      and last listing_csv.write(written) returned csv
-      and made == written
-      and printed == csv.bytes
-  }
-
-  // The list waits until the picture that was asked for is saved.
-  claim before io.write_stdout(_) { options.out is none or io.save_or_print returned _ }
-
-  // No picture or list goes out until every lone marker has been reported.
-  claim before io.save_or_print(_, _) {
-    last Profile.new(surveys, _, _) returned _
-      and last warn(lines) returned _
-      and report.reports_lone_markers(lines, surveys)
-  }
-
+  // The warnings go out first, then any picture that was asked for, and then the list.
+  claim before io.save_or_print(_, _) { has_reported_lone_markers() }
   claim before io.write_stdout(_) {
-    last Profile.new(surveys, _, _) returned _
-      and last warn(lines) returned _
-      and report.reports_lone_markers(lines, surveys)
-  }
-
-  // The warnings are those of that same profile, so they agree with the picture's caution. Only
-  // those about cut files come before them.
-  claim before warn(lines) {
-    last Profile.new returned made
-      and last report.warnings(reported) returned due
-      and identical(made, reported)
-      and last report.cut_warnings returned cut
-      and lines == cut + due
-  }
-
-  // Each of those is about the end of its own option's file.
-  claim before report.cut_warnings(native, on, off) {
-    (any load(file) returned loaded { file == options.native and loaded.ends_in_digit == native })
-      and (any load(file) returned loaded { file == options.on and loaded.ends_in_digit == on })
-      and (any load(file) returned loaded { file == options.off and loaded.ends_in_digit == off })
+    has_reported_lone_markers() and (options.out is none or io.save_or_print returned _)
   }
 
   refuse_to_overwrite_surveys(options)
-  (native, on, off) = (load(options.native), load(options.on), load(options.off))
-  cut = report.cut_warnings(native.ends_in_digit, on.ends_in_digit, off.ends_in_digit)
-  surveys = Surveys { native: native.survey, on: on.survey, off: off.survey }
-  profile = Profile(surveys, options.gap.units, options.halfway) catch e {
+  inputs = load_inputs(options)
+  profile = Profile(inputs.surveys, options.gap.units, options.halfway) catch e {
     fail Failure { cause: :bad_surveys, message: report.describe_misaligned(e) }
   }
 
-  warn(cut + report.warnings(profile))
+  warn(report.warnings(profile, inputs.maybe_cut))
   if not options.list or options.out is not none {
     svg = picture.draw(profile, options.width)
     io.save_or_print(options.out?.path(), add => add(svg)) catch e {
@@ -185,4 +153,46 @@ fn main() -> u8 {
   }
 
   0
+}
+
+// The rest are terms for claims, about the calls that have been made so far.
+
+spec fn was_read(file: cli.File, parsed: Survey, ends_in_digit: Bool) -> Bool {
+  any read_survey(source) returned text {
+    source == file
+      and survey.parse(text) returns read
+      and identical(read, parsed)
+      and ends_in_digit == (text.size > 0 and '0' <= text[text.size - 1] <= '9')
+  }
+}
+
+spec fn are_loaded(surveys: Surveys, options: Options) -> Bool {
+  last load_inputs(given) returned inputs
+    and given == options
+    and identical(inputs.surveys, surveys)
+}
+
+spec fn is_the_profile(profile: Profile) -> Bool {
+  last Profile.new returned made and identical(made, profile)
+}
+
+spec fn are_the_warnings(lines: [Text]) -> Bool {
+  last load_inputs returned inputs
+    and last report.warnings(reported, maybe_cut) returned due
+    and is_the_profile(reported)
+    and identical(maybe_cut, inputs.maybe_cut)
+    and lines == due
+}
+
+spec fn is_the_list(printed: [u8]) -> Bool {
+  last Listing.new returned made
+    and last listing_csv.write(written) returned csv
+    and made == written
+    and printed == csv.bytes
+}
+
+spec fn has_reported_lone_markers() -> Bool {
+  last Profile.new(surveys, _, _) returned _
+    and last warn(lines) returned _
+    and report.reports_lone_markers(lines, surveys)
 }

@@ -90,22 +90,20 @@ fn describe_cut(kind: Kind) -> Text {
   "the {kind.name} survey ends in a digit, with no line end: is it cut short?"
 }
 
-// Each argument says whether that survey's file ends in a digit. Sound files may too, so this is no
-// part of the profile, and the picture and the list know nothing of it.
-pub fn cut_warnings(native: Bool, on: Bool, off: Bool) -> List<Text> {
-  claim result.size == Int(native) + Int(on) + Int(off)
-  claim if native { result[0] == describe_cut(:native) }
-  claim if on { result[Int(native)] == describe_cut(:on) }
-  claim if off { result.last() == describe_cut(:off) }
+fn describe_cuts(maybe_cut: Set<Kind>) -> List<Text> {
+  spec native = Int(maybe_cut.has(:native))
 
-  var lines = List<Text>()
-  if native { lines.push(describe_cut(:native)) }
-  if on { lines.push(describe_cut(:on)) }
-  if off { lines.push(describe_cut(:off)) }
-  lines
+  claim result.size == native + Int(maybe_cut.has(:on)) + Int(maybe_cut.has(:off))
+  claim if maybe_cut.has(:native) { result[0] == describe_cut(:native) }
+  claim if maybe_cut.has(:on) { result[native] == describe_cut(:on) }
+  claim if maybe_cut.has(:off) { result.last() == describe_cut(:off) }
+
+  Kind.all.filter(kind => maybe_cut.has(kind)).map(describe_cut)
 }
 
-pub fn warnings(profile: Profile) -> List<Text> {
+// `maybe_cut` has the surveys whose files end in a digit. Sound files may too, so that's no part of
+// the profile, and the picture and the list know nothing of it.
+pub fn warnings(profile: Profile, maybe_cut: Set<Kind>) -> List<Text> {
   claim every post in profile.posts {
     if post.found_in is [kind] {
       any line in result { says_is_only_in(line, post.name, kind) }
@@ -113,12 +111,15 @@ pub fn warnings(profile: Profile) -> List<Text> {
   }
 
   claim result.size
-    == profile.posts.count(post => not post.is_shared())
+    == describe_cuts(maybe_cut).size
+      + profile.posts.count(post => not post.is_shared())
       + profile.unknown.size
       + describe_doubts(profile.doubts).size
+  claim result.first_items(describe_cuts(maybe_cut).size) == describe_cuts(maybe_cut)
   claim result.last_items(describe_doubts(profile.doubts).size) == describe_doubts(profile.doubts)
 
-  profile.posts.filter(post => not post.is_shared()).map(describe_post)
+  describe_cuts(maybe_cut)
+    + profile.posts.filter(post => not post.is_shared()).map(describe_post)
     + profile.unknown.map(stretch => {
       "the shift is unknown {describe_stretch(stretch)}, for lack of native or off readings"
     })
@@ -134,8 +135,14 @@ pub spec fn reports_lone_markers(lines: [Text], surveys: Surveys) -> Bool {
   }
 }
 
-pub proof fn lone_markers_are_reported(surveys: Surveys, max_step: Millimeters, halfway: Bool) {
-  claim if Profile(surveys, max_step, halfway) returns profile and warnings(profile) returns lines {
+pub proof fn lone_markers_are_reported(
+  surveys: Surveys,
+  max_step: Millimeters,
+  halfway: Bool,
+  maybe_cut: Set<Kind>,
+) {
+  claim if Profile(surveys, max_step, halfway) returns profile
+      and warnings(profile, maybe_cut) returns lines {
     reports_lone_markers(lines, surveys)
   }
 }

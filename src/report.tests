@@ -96,7 +96,7 @@ test "just the off readings below -3000 mV are counted, in one last warning" (
   off: Levels,
 ) {
   surveys = Surveys { native: survey_of(native), on: survey_of(on), off: survey_of(off) }
-  lines = warnings(Profile(surveys, 1000))
+  lines = warnings(Profile(surveys, 1000), maybe_cut: Set())
   first = off.find_where(level => level is :beyond | :logger)
   expect lines.count(line => line.contains("are they real?")) == Int(first is not none)
 
