@@ -15,7 +15,6 @@ pub type Width = Int where 1100 <= it <= 1_000_000
 
 const left = 84
 const right_margin = 44
-const max_line_margin = 16  // The line ends this near the plot's edges, give or take a millimeter.
 const top = 126
 const unknown_tabs = top - 29  // The ranks and each kind of tab have a row, so none hides another.
 const shortfall_tabs = top - 21
@@ -30,6 +29,14 @@ const label_font_size = 11
 const label_angle = -70  // This is steep enough for the longest label to fit in the left margin.
 const marker_label_spacing = 18.0
 const max_label_chars = 18
+
+// Beyond each end of its values, a scale has a margin of their range divided by one of these.
+const potential_margin_divisor = 16
+const least_chainage_margin_divisor = 100
+
+// In a wide picture, the chainage margin is held to about this many pixels. Each margin also gets a
+// millimeter, so this leaves room under the rule's 20 pixels for a line of 1 km or more.
+const chainage_margin_target = 16
 
 // More negative potentials are higher up, as is usual for these surveys.
 data Plot { x: Axis, y: Axis }
@@ -60,9 +67,9 @@ const criterion_pen = Pen {
 fn px(value: F64) -> Text { value.to_fixed(2).without_trailing_zeros() }
 
 // The values get a margin of at least 1, so that even a single one has an axis.
-fn axis_around(values: [Int], margin_share: Int, start: Int, end: Int) -> Axis {
+fn axis_around(values: [Int], margin_divisor: Int, start: Int, end: Int) -> Axis {
   (some(low), some(high)) = (values.min(), values.max()) else panic("a survey has readings")
-  margin = (high - low) / margin_share + 1
+  margin = (high - low) / margin_divisor + 1
   Axis { low: low - margin, high: high + margin, start, end }
 }
 
@@ -74,10 +81,11 @@ fn Plot.new(profile: Profile, width: Width) -> Plot {
 
   potentials.append(profile.native.points.map(point => point.potential - criterion_pen.lift))
   right = width - right_margin
-  margin_share = max(100, (right - left) / max_line_margin)
+  chainage_margin_divisor =
+    max(least_chainage_margin_divisor, (right - left) / chainage_margin_target)
   Plot {
-    x: axis_around([profile.extent.from, profile.extent.to], margin_share, left, right),
-    y: axis_around(potentials, 16, top, bottom),
+    x: axis_around([profile.extent.from, profile.extent.to], chainage_margin_divisor, left, right),
+    y: axis_around(potentials, potential_margin_divisor, top, bottom),
   }
 }
 
@@ -143,12 +151,7 @@ fn Pen.stroke(self, path: Str) -> Html {
     """
 }
 
-// A band's outline is stroked too, so that even a stretch of no length is as wide as a hairline.
-fn Plot.band(self, stretch: Stretch, from_y: Int, to_y: Int) -> Text {
-  "M{px(@x.pixel(stretch.from))},{from_y}H{px(@x.pixel(stretch.to))}V{to_y}H{px(@x.pixel(stretch.from))}Z"
-}
-
-fn shaded(path: Str, least_shift: Millivolts) -> Html {
+fn shaded_path(path: Str, least_shift: Millivolts) -> Html {
   shade = palette.shade(least_shift)
   "<path d='{path}' fill='{css(shade.rgb())}' opacity='{px(shade.a)}'/>"
 }
@@ -170,7 +173,7 @@ fn Plot.shading(self, shortfalls: [Shortfall]) -> Html {
   var paths = List<Html>(), x = 0
   for run in least_shifts.chunks_by(shift => shift) {
     if run[0] is some(shift) {
-      paths.push("{shaded("M{x},{top}H{x + run.size}V{bottom}H{x}Z", shift)}\n")
+      paths.push("{shaded_path("M{x},{top}H{x + run.size}V{bottom}H{x}Z", shift)}\n")
     }
 
     x += run.size
@@ -179,37 +182,51 @@ fn Plot.shading(self, shortfalls: [Shortfall]) -> Html {
   "<g id='shading' pointer-events='none'>\n{paths}</g>\n"
 }
 
-fn hatched(path: Str) -> Html {
+// Returns the corners of a box that's exactly as wide as the stretch, as the data of a path.
+fn Plot.box(self, stretch: Stretch, from_y: Int, to_y: Int) -> Text {
+  "M{px(@x.pixel(stretch.from))},{from_y}H{px(@x.pixel(stretch.to))}V{to_y}H{px(@x.pixel(stretch.from))}Z"
+}
+
+// The outline makes even a stretch of no length as wide as a hairline.
+fn hatched_path(path: Str) -> Html {
   "<path d='{path}' fill='url(#hatch)' stroke='#b9bec7' stroke-width='0.6'/>"
 }
 
-// A solid tab above its band lets a narrow stretch be found on a long line.
+// A solid tab above the plot lets a narrow stretch be found on a long line.
 fn Plot.tab(self, stretch: Stretch, y: Int, color: Rgb) -> Html {
-  "<path d='{@band(stretch, y, y + 3)}' fill='{css(color)}' stroke='{css(color)}' stroke-width='3'/>"
+  "<path d='{@box(stretch, y, y + 3)}' fill='{css(color)}' stroke='{css(color)}' stroke-width='3'/>"
 }
 
-// The band can't be seen. It's there to be pointed at, and `shading` paints it.
-fn Plot.shortfall(self, found: Shortfall) -> Html {
-  band: Html = "<path d='{@band(found.stretch, top, bottom)}' stroke='#000000' opacity='0'/>"
+// This shades nothing. The tooltip belongs to the tab and to an unseen box over the stretch, whose
+// outline lets even a stretch of no length be pointed at.
+fn Plot.tab_and_tooltip(self, found: Shortfall) -> Html {
+  unseen: Html = "<path d='{@box(found.stretch, top, bottom)}' stroke='#000000' opacity='0'/>"
   tab = @tab(found.stretch, shortfall_tabs, palette.shade(found.least_shift).rgb())
   """
-    <g class='shortfall'><title>Short {report.describe_stretch(found.stretch)}, least shift {found.least_shift} mV</title>{band}{tab}</g>
+    <g class='shortfall'><title>Short {report.describe_stretch(found.stretch)}, least shift {found.least_shift} mV</title>{unseen}{tab}</g>
 
     """
 }
 
-fn Plot.unknown(self, stretch: Stretch) -> Html {
+// The lowest shifts come last, so that they're on top in a crowd. This isn't quite the order of
+// `by_rank`: of stretches with one least shift, the furthest along is on top, and not the longest.
+fn Plot.tabs_and_tooltips(self, shortfalls: [Shortfall]) -> List<Html> {
+  shortfalls.sorted_by(found => -found.least_shift).map(found => @tab_and_tooltip(found))
+}
+
+// Unlike a short stretch, an unknown one paints itself, and has its tab and tooltip here too.
+fn Plot.hatching(self, stretch: Stretch) -> Html {
   tab = @tab(stretch, unknown_tabs, palette.unknown)
   """
-    <g class='unknown'><title>Shift unknown {report.describe_stretch(stretch)}</title>{hatched(@band(stretch, top, bottom))}{tab}</g>
+    <g class='unknown'><title>Shift unknown {report.describe_stretch(stretch)}</title>{hatched_path(@box(stretch, top, bottom))}{tab}</g>
 
     """
 }
 
 // Writes each stretch's rank under its tab, unless that would touch a rank that's already written.
-fn Plot.ranks(self, shaded: [Shortfall]) -> Html {
+fn Plot.ranks(self, shortfalls: [Shortfall]) -> Html {
   var numbers = List<Html>(), is_taken = List.filled(@x.end + right_margin, false)
-  for i, found in by_rank(shaded) {
+  for i, found in by_rank(shortfalls) {
     rank = "{i + 1}"
     width = digit_width * rank.size
     middle = (@x.pixel(found.stretch.from) + @x.pixel(found.stretch.to)) / 2
@@ -299,9 +316,9 @@ fn heading(profile: Profile) -> Html {
 fn legend() -> Html {
   var keys =
     [on_pen, off_pen, criterion_pen, native_pen].map(pen => (pen.stroke("M0,0h24"), pen.label))
-  scale = [(0, 99), (8, 50), (16, 0)].map(((x, shift)) => shaded("M{x},-6h8v12h-8Z", shift))
+  scale = [(0, 99), (8, 50), (16, 0)].map(((x, shift)) => shaded_path("M{x},-6h8v12h-8Z", shift))
   keys.push((Html.join(scale), "Short (redder is worse)"))
-  keys.push((hatched("M0,-6h24v12h-24Z"), "Shift unknown"))
+  keys.push((hatched_path("M0,-6h24v12h-24Z"), "Shift unknown"))
   keys.push(("<g transform='translate(20)'>{marker_tick(false)}</g>", "Marker not shared"))
 
   var entries = List<Html>(), x = left
@@ -316,11 +333,9 @@ fn legend() -> Html {
 pub fn draw(profile: Profile, width: Width) -> Text {
   plot = Plot(profile, width)
   height = height_for(profile.posts)
-
-  // The worst stretches are drawn last, so that their tabs and tooltips are on top in a crowd.
-  bands = profile.unknown.map(stretch => plot.unknown(stretch))
+  stretches = profile.unknown.map(stretch => plot.hatching(stretch))
     + [plot.shading(profile.shortfalls)]
-    + profile.shortfalls.sorted_by(found => -found.least_shift).map(found => plot.shortfall(found))
+    + plot.tabs_and_tooltips(profile.shortfalls)
   traces = [
     plot.trace(profile.native, criterion_pen),
     plot.trace(profile.native, native_pen),
@@ -334,7 +349,7 @@ pub fn draw(profile: Profile, width: Width) -> Text {
     {heading(profile)}
     {legend()}
     {plot.grid()}
-    {bands}{plot.ranks(profile.shortfalls)}{traces}{plot.markers(profile.posts)}</svg>
+    {stretches}{plot.ranks(profile.shortfalls)}{traces}{plot.markers(profile.posts)}</svg>
 
     """
   svg.xml()

@@ -55,7 +55,7 @@ test "a single reading makes a picture" {
 
 test "a band covers just its stretch, from the top of the plot to the bottom" {
   found = short_stretch(20, 45, 0)
-  expect unit_plot.shortfall(found).text().contains("d='M20,126H45V514H20Z'")
+  expect unit_plot.tab_and_tooltip(found).text().contains("d='M20,126H45V514H20Z'")
   expect unit_plot.shading([found])
     .text()
     .contains("d='M20,126H46V514H20Z' fill='#d01c1f' opacity='0.4'")
@@ -81,6 +81,15 @@ test "of two stretches with one least shift, the summary calls the longer the wo
   off = walk("0,-650,A\n1,-700,\n2,-650,\n3,-699,")
   expect draw(Profile(Surveys { native, on: off, off }, 10_000), 1100)
     .contains("The worst, from 2 to 3 m, falls to 50 mV.")
+}
+
+test "of two stretches with one least shift, the further one's tab is on top, whatever its rank" {
+  shortfalls = [short_stretch(0, 5, 50), short_stretch(6, 6, 50), short_stretch(7, 7, 60)]
+  expect titles(Html.join(unit_plot.tabs_and_tooltips(shortfalls)).text()) == [
+    "Short at 0.007 m, least shift 60 mV",
+    "Short from 0 to 0.005 m, least shift 50 mV",
+    "Short at 0.006 m, least shift 50 mV",
+  ]
 }
 
 // Returns the ranks that are written for hairlines at these pixels, given from the worst onward.
