@@ -1,7 +1,8 @@
 import ./chart { Chart }
 import ./picture
 import ./profile { Surveys }
-import ./survey { Markers, Reading, Survey }
+import ./samples { survey_of }
+import ./survey { Reading, Survey }
 import ./trace { Trace }
 
 // What one survey found at one place. There are few levels and names, so that many of them tie.
@@ -14,29 +15,30 @@ type Places = List<Place> where it.size <= 20
 
 const max_step = 3
 
-// Every walk begins and ends at a shared marker, and has those in between to itself.
-fn walk(crew: Str, start: Int, potential: Int, visits: [Visit]) -> Survey {
-  var readings = List<Reading>(), markers: Markers = Map.of_pairs([("start", start)]), at = start
+// Every survey begins and ends at a shared marker, and has those in between to itself.
+fn crew_survey(crew: Str, start: Int, potential: Int, visits: [Visit]) -> Survey {
+  var readings = List<(Int, Int)>(), markers: List<(Text, Int)> = [("start", start)], at = start
   for i, visit in visits {
     at += visit.stride
-    if visit.level is some(level) { readings.push(Reading { at, potential: potential + level }) }
-    for name in visit.own_markers.filter_map(name => name) { markers["{name} {crew} {i}"] = at }
+    if visit.level is some(level) { readings.push((at, potential + level)) }
+    for name in visit.own_markers.filter_map(name => name) {
+      markers.push(("{name} {crew} {i}", at))
+    }
   }
 
-  readings.push(Reading { at: at + 1, potential })
-  markers["end"] = at + 1
-  Survey { readings, markers }
+  survey_of(readings + [(at + 1, potential)], markers + [("end", at + 1)])
 }
 
-fn surveys_of(places: [Place]) -> Surveys {
+fn surveys_along(places: [Place]) -> Surveys {
   Surveys {
-    native: walk("native", 70, -600, places.map(place => place.native)),
-    on: walk("on", 0, -900, places.map(place => place.on)),
-    off: walk("off", -9, -699, places.map(place => place.off)),
+    native: crew_survey("native", 70, -600, places.map(place => place.native)),
+    on: crew_survey("on", 0, -900, places.map(place => place.on)),
+    off: crew_survey("off", -9, -699, places.map(place => place.off)),
   }
 }
 
-// The model is written from the ticket's words, and looks through every reading and marker.
+// The model follows README.md's table of the list's columns. It looks through every reading and
+// marker, and calls none of the code that makes the list.
 fn model_potential(trace: Trace, at: Int) -> Int? {
   if trace.points.first_where(point => point.at == at) is some(point) { return point.potential }
 
@@ -86,13 +88,13 @@ fn model_rows(profile: Profile, off: Survey) -> List<Row> {
 }
 
 test "the rows match a plain model" (places: Places) {
-  surveys = surveys_of(places)
+  surveys = surveys_along(places)
   profile = Profile(surveys, max_step, halfway: each(false, true))
   expect Listing(profile).rows == model_rows(profile, surveys.off)
 }
 
 test "the list has the picture's stretches, and its totals are their sums" (places: Places) {
-  profile = Profile(surveys_of(places), max_step, halfway: each(false, true))
+  profile = Profile(surveys_along(places), max_step, halfway: each(false, true))
   (listing, chart) = (Listing(profile), Chart(picture.draw(profile, 1100)))
   var titles = List<Text>(), short = 0, unknown = 0
   for row in listing.rows {
@@ -132,7 +134,7 @@ fn model_halfway(end: Int, neighbor: Reading?, hatched: [Stretch]) -> Int {
 }
 
 test "halfway ends match a plain model, and nothing else in the profile changes" (places: Places) {
-  (surveys, gap) = (surveys_of(places), each(max_step, 9))
+  (surveys, gap) = (surveys_along(places), each(max_step, 9))
   var expected = Profile(surveys, gap)
   for edit found in expected.shortfalls {
     (from, to) = (found.stretch.from, found.stretch.to)
@@ -153,7 +155,7 @@ fn places_to_dig(profile: Profile) -> List<(Worst, Location)> {
 }
 
 test "halfway ends change no place to dig, and no warning" (places: Places) {
-  (surveys, gap) = (surveys_of(places), each(max_step, 9))
+  (surveys, gap) = (surveys_along(places), each(max_step, 9))
   (plain, halfway) = (Profile(surveys, gap), Profile(surveys, gap, halfway: true))
   expect places_to_dig(halfway) == places_to_dig(plain)
   expect report.warnings(halfway, Set()) == report.warnings(plain, Set())

@@ -1,6 +1,7 @@
 import ./chart { Band, Chart, Paint, Tab, are_close, label_corners, pixel_column, text_area }
 import ./doubt { Doubts }
 import ./profile { Surveys }
+import ./samples { csv_survey, even_survey, profile_of_one }
 import ./survey
 import ./svg_reader { only, read_svg }
 
@@ -8,10 +9,6 @@ import ./svg_reader { only, read_svg }
 const unit_plot = Plot {
   x: Axis { low: 0, high: 1000, start: 0, end: 1000 },
   y: Axis { low: -1000, high: 0, start: -1000, end: 0 },
-}
-
-fn walk(rows: Str) -> survey.Survey {
-  survey.parse("chainage_m,potential_mv,marker\n{rows}") catch e { panic("{e.message}") }
 }
 
 fn short_stretch(from: Int, to: Int, least_shift: Int) -> Shortfall {
@@ -24,7 +21,7 @@ fn titles(svg: Str) -> List<Text> {
 }
 
 test "a trace is broken at its gaps, and a lone reading still shows" {
-  trace = Trace(walk("0,-600,\n0.01,-610,\n0.05,-620,\n0.1,-630,\n0.11,-640,"), 10)
+  trace = Trace(csv_survey("0,-600,\n0.01,-610,\n0.05,-620,\n0.1,-630,\n0.11,-640,"), 10)
   expect unit_plot.trace(trace, off_pen)
     .text()
     .contains("M0,-600 10,-610M50,-620m-1,0h2M100,-630 110,-640")
@@ -47,8 +44,8 @@ test "thinning keeps each column's ends and extremes" {
 }
 
 test "a single reading makes a picture" {
-  one = walk("0,-600,A")
-  svg = draw(Profile(Surveys { native: one, on: one, off: one }, 10), 1100)
+  one = csv_survey("0,-600,A")
+  svg = draw(profile_of_one(one, 10), 1100)
   expect svg.starts_with("<svg ") and svg.ends_with("</svg>\n")
   expect not svg.contains("NaN") and not svg.contains("inf")
 }
@@ -62,8 +59,8 @@ test "a band covers just its stretch, from the top of the plot to the bottom" {
 }
 
 test "short and unknown stretches are drawn and summed up" {
-  native = walk("0,-600,A\n3,-600,")
-  off = walk("0,-690,A\n1,-650,\n2,-700,\n3,-699,\n4,-900,")
+  native = csv_survey("0,-600,A\n3,-600,")
+  off = csv_survey("0,-690,A\n1,-650,\n2,-700,\n3,-699,\n4,-900,")
   svg = draw(Profile(Surveys { native, on: off, off }, 10_000), 1100)
   expect titles(svg).filter(title => title.starts_with("Sh")) == [
     "Shift unknown from 3 to 4 m",
@@ -77,8 +74,8 @@ test "short and unknown stretches are drawn and summed up" {
 }
 
 test "of two stretches with one least shift, the summary calls the longer the worst" {
-  native = walk("0,-600,A\n3,-600,")
-  off = walk("0,-650,A\n1,-700,\n2,-650,\n3,-699,")
+  native = csv_survey("0,-600,A\n3,-600,")
+  off = csv_survey("0,-650,A\n1,-700,\n2,-650,\n3,-699,")
   expect draw(Profile(Surveys { native, on: off, off }, 10_000), 1100)
     .contains("The worst, from 2 to 3 m, falls to 50 mV.")
 }
@@ -118,14 +115,17 @@ test "crowded stretches have as many ranks as fit" {
     has_marker: false,
   })
 
-  native = walk_from(0, 1000, -600, visits.map(visit => Visit { ..visit, level: 0 }))
-  current = walk_from(0, 1000, -700, visits)
-  expect_true_picture(Surveys { native, on: current, off: current }, 10_000, each(1100, 3000))
+  native = visited_survey(0, 1000, -600, visits.map(visit => Visit { ..visit, level: 0 }))
+  current = visited_survey(0, 1000, -700, visits)
+  expect_true_picture(
+    Profile(Surveys { native, on: current, off: current }, 10_000),
+    each(1100, 3000),
+  )
 }
 
 test "a gap of 50 m can be found on a line of 100 km" {
-  native = walk("0,-600,A\n25,-600,\n50,-600,\n100000,,B")
-  off = walk("0,-800,A\n50,-800,")
+  native = csv_survey("0,-600,A\n25,-600,\n50,-600,\n100000,,B")
+  off = csv_survey("0,-800,A\n50,-800,")
   chart = Chart(draw(Profile(Surveys { native, on: off, off }, 40_000), 1400))
   band = chart.bands("unknown")[0]
   expect band.title == "Shift unknown from 0 to 50 m"
@@ -136,14 +136,14 @@ test "a gap of 50 m can be found on a line of 100 km" {
 }
 
 test "a protected line has no shading" {
-  off = walk("0,-700,A")
-  svg = draw(Profile(Surveys { native: walk("0,-600,A"), on: off, off }, 10), 1100)
+  off = csv_survey("0,-700,A")
+  svg = draw(Profile(Surveys { native: csv_survey("0,-600,A"), on: off, off }, 10), 1100)
   expect svg.contains(">No known shift is under 100 mV.<") and not svg.contains("shortfall")
 }
 
 test "every marker has a tick, and its name can't break the file" {
-  native = walk("0,-600,<A&B>\n5,-600,old\u{1}\u{ffff}")
-  off = walk("2,-700,<A&B>")
+  native = csv_survey("0,-600,<A&B>\n5,-600,old\u{1}\u{ffff}")
+  off = csv_survey("2,-700,<A&B>")
   svg = draw(Profile(Surveys { native, on: off, off }, 10), 1100)
   expect titles(svg) == [
     "Shift unknown from 2 to 7 m",
@@ -163,8 +163,8 @@ test "labels that would collide are left out" {
 }
 
 test "a label in capitals fits on the page" {
-  one = walk("0,-600,1234 WOODMOOR ROAD")
-  chart = Chart(draw(Profile(Surveys { native: one, on: one, off: one }, 10), 1100))
+  one = csv_survey("0,-600,1234 WOODMOOR ROAD")
+  chart = Chart(draw(profile_of_one(one, 10), 1100))
 
   // In Helvetica and Arial, that name is 12 ems long.
   expect label_corners(only(chart.marker_labels()), 12.0 / 18).all(spot => chart.page().has(spot))
@@ -401,8 +401,7 @@ fn expect_whole_labels(chart: Chart) {
   }
 }
 
-fn expect_true_picture(surveys: Surveys, max_step: Int, width: Width, halfway: Bool = false) {
-  profile = Profile(surveys, max_step, halfway) catch _ { panic("the surveys can be aligned") }
+fn expect_true_picture(profile: Profile, width: Width) {
   chart = Chart(draw(profile, width))
   expect_scales(chart)
   expect_layers(chart)
@@ -426,8 +425,8 @@ type Place { native: Visit, on: Visit, off: Visit }
 type Places = List<Place> where it.size <= 30
 type Narrow = Width where it <= 3000  // A wide picture has thousands of labels to read.
 
-// Every walk starts with a reading at one marker, and passes the others in the same order.
-fn walk_from(start: Int, unit: Int, potential: Int, visits: [Visit]) -> survey.Survey {
+// Every survey starts with a reading at one marker, and passes the others in the same order.
+fn visited_survey(start: Int, unit: Int, potential: Int, visits: [Visit]) -> survey.Survey {
   var rows = "{in_meters(start)},{potential},start\n", at = start
   for i, visit in visits {
     at += visit.stride * unit
@@ -435,7 +434,7 @@ fn walk_from(start: Int, unit: Int, potential: Int, visits: [Visit]) -> survey.S
     rows.add("{in_meters(at)},{reading},{if visit.has_marker { "<{i}> & 'x'" } else { "" }}\n")
   }
 
-  walk(rows)
+  csv_survey(rows)
 }
 
 test "everything is drawn where the labeled scales say" (
@@ -445,9 +444,9 @@ test "everything is drawn where the labeled scales say" (
 ) {
   unit = each(1, 997, 8_000_000_000)
   surveys = Surveys {
-    native: walk_from(-Int(start), unit, -600, places.map(place => place.native)),
-    on: walk_from(0, unit, -900, places.map(place => place.on)),
-    off: walk_from(start, unit, -700, places.map(place => place.off)),
+    native: visited_survey(-Int(start), unit, -600, places.map(place => place.native)),
+    on: visited_survey(0, unit, -900, places.map(place => place.on)),
+    off: visited_survey(start, unit, -700, places.map(place => place.off)),
   }
 
   _ = Profile(surveys, 3 * unit) catch e {
@@ -459,25 +458,24 @@ test "everything is drawn where the labeled scales say" (
     return
   }
 
-  expect_true_picture(surveys, 3 * unit, width, halfway: each(false, true))
+  expect_true_picture(Profile(surveys, 3 * unit, halfway: each(false, true)), width)
 }
 
 type NameSize = Int where 1 <= it <= 40
 
 test "labels of any length are on the page" (first: NameSize, last: NameSize, width: Narrow) {
-  line = walk("0,-600,{"W".repeat(first)}\n5,-600,{"桩".repeat(last)}")
-  chart = Chart(draw(Profile(Surveys { native: line, on: line, off: line }, 10_000), width))
+  line = csv_survey("0,-600,{"W".repeat(first)}\n5,-600,{"桩".repeat(last)}")
+  chart = Chart(draw(profile_of_one(line), width))
   expect chart.marker_labels().size == 2
   expect_whole_labels(chart)
 }
 
 test "the longest caution fits at every width, and changes only the heading" {
   width: Width = each(1100, 1400, 1_000_000)
-  (native, current) = (walk("0,600,A\n50,600,B"), walk("0,-650,A\n5,700,\n500,-9999,B"))
-  surveys = Surveys { native, on: current, off: current }
-  expect_true_picture(surveys, 100_000, width)
+  (native, current) = (csv_survey("0,600,A\n50,600,B"), csv_survey("0,-650,A\n5,700,\n500,-9999,B"))
+  profile = Profile(Surveys { native, on: current, off: current }, 100_000)
+  expect_true_picture(profile, width)
 
-  profile = Profile(surveys, 100_000)
   doubted = draw(profile, width)
   no_doubts = Doubts { signs: [], on_against_off: none, spans: [], impossible: none }
   trusted = draw(Profile { ..profile, doubts: no_doubts }, width)
@@ -488,8 +486,8 @@ test "the longest caution fits at every width, and changes only the heading" {
 }
 
 test "the widest picture is exact, even of a millimeter that's far from zero" {
-  one = walk("524288.011,-600,A")
-  expect_true_picture(Surveys { native: one, on: one, off: one }, 10, 1_000_000)
+  one = csv_survey("524288.011,-600,A")
+  expect_true_picture(profile_of_one(one, 10), 1_000_000)
 }
 
 test "a line with many readings to a pixel keeps its spikes" {
@@ -500,52 +498,44 @@ test "a line with many readings to a pixel keeps its spikes" {
   })
 
   // The far marker squeezes the readings into a tenth of the picture.
-  var native = walk_from(0, 1000, -600, visits)
+  var native = visited_survey(0, 1000, -600, visits)
   native.markers["far"] = 6_000_000
-  current = walk_from(0, 1001, -700, visits)
-  expect_true_picture(Surveys { native, on: current, off: current }, 10_000, 1100)
+  current = visited_survey(0, 1001, -700, visits)
+  expect_true_picture(Profile(Surveys { native, on: current, off: current }, 10_000), 1100)
 }
 
 // Sliding one survey after another puts chainage as far out as it can ever be.
 test "the largest numbers that a survey may have don't overflow" {
   (far, other) = each(("1000000000", "-1000000000"), ("-1000000000", "1000000000"))
   surveys = Surveys {
-    native: walk("{other},{far},B\n{far},{other},{each("", "C")}"),
-    on: walk("{other},{far},A\n{far},{other},B"),
-    off: walk("{far},{each(far, other)},A\n{other},{far},"),
+    native: csv_survey("{other},{far},B\n{far},{other},{each("", "C")}"),
+    on: csv_survey("{other},{far},A\n{far},{other},B"),
+    off: csv_survey("{far},{each(far, other)},A\n{other},{far},"),
   }
 
-  expect_true_picture(surveys, each(1, Int.max_value()), 1100)
+  expect_true_picture(Profile(surveys, each(1, Int.max_value())), 1100)
 }
 
 test "interpolating between the largest numbers doesn't overflow" {
-  native = walk("-1000000000,1000000000,A\n1000000000,-1000000000,B")
-  off = walk("-1000000000,-1000000000,A\n999999999.999,1000000000,\n1000000000,,B")
+  native = csv_survey("-1000000000,1000000000,A\n1000000000,-1000000000,B")
+  off = csv_survey("-1000000000,-1000000000,A\n999999999.999,1000000000,\n1000000000,,B")
   surveys = Surveys { native, on: off, off }
   expect Profile(surveys, Int.max_value()).shortfalls.map(found => found.least_shift)
     == [-2_000_000_000]
-  expect_true_picture(surveys, Int.max_value(), 1100, halfway: each(false, true))
-}
-
-// A line of 40 km with a reading every 2 m.
-fn long_walk(potential: fn(Int) -> Int) -> survey.Survey {
-  survey.Survey {
-    readings: List.filled_by(20_001, i => {
-      survey.Reading { at: 2000 * i, potential: potential(2 * i) }
-    }),
-    markers: Map.of_pairs([("A", 0)]),
-  }
+  expect_true_picture(Profile(surveys, Int.max_value(), halfway: each(false, true)), 1100)
 }
 
 test "crowded near misses are as faint as one long one" {
-  off = long_walk(meters => match meters {
-    5000..=15_000 => if meters % 4 == 0 { -701 } else { -699 }
+  // The line is 40 km long, with a reading every 2 m.
+  off = even_survey(2000, List.filled_by(20_001, i => match 2 * i {
+    5000..=15_000 => if i % 2 == 0 { -701 } else { -699 }
     20_000..=25_000 => -600
     30_000..=35_000 => -699
     else => -750
-  })
+  }))
 
-  surveys = Surveys { native: long_walk(_ => -600), on: long_walk(_ => -900), off }
+  native = even_survey(2000, List.filled(20_001, -600))
+  surveys = Surveys { native, on: even_survey(2000, List.filled(20_001, -900)), off }
   chart = Chart(draw(Profile(surveys, 10_000, halfway: each(false, true)), 1400))
   shading = chart.shading()
   faint = Paint { color: css(palette.shade(99).rgb()), opacity: 0.24 }
@@ -564,11 +554,7 @@ type Neighbor { space: Units, length: Units, shift: Shift }
 type Crowd = List<Neighbor> where it.size <= 10
 
 fn shading_of(shortfalls: [Shortfall], width: Width) -> List<Paint?> {
-  line = walk("0,-600,A\n1000,-600,B")
-  profile = Profile(Surveys { native: line, on: line, off: line }, 1_000_000) catch _ {
-    panic("the surveys can be aligned")
-  }
-
+  profile = profile_of_one(csv_survey("0,-600,A\n1000,-600,B"), 1_000_000)
   Chart(draw(Profile { ..profile, shortfalls }, width)).shading()
 }
 
@@ -591,8 +577,8 @@ test "a pixel is shaded just as its worst stretch alone would shade it" (
 }
 
 test "a very wide picture opens on the start of the line" {
-  line = walk("0,-600,A\n1000000,-600,B")
-  chart = Chart(draw(Profile(Surveys { native: line, on: line, off: line }, 10_000), 200_000))
+  line = csv_survey("0,-600,A\n1000000,-600,B")
+  chart = Chart(draw(profile_of_one(line), 200_000))
   expect 0 < chart.x(0) - chart.frame.left <= 20
   expect 0 < chart.frame.right - chart.x(1_000_000_000) <= 20
 }
@@ -601,12 +587,8 @@ type Start = Int where -1_000_000_000_000 <= it <= 0
 type Length = Int where 0 <= it <= 1_000_000_000_000
 
 fn chainage_scale(from: Int, to: Int, width: Width) -> Axis {
-  line = walk("{in_meters(from)},-600,A\n{in_meters(to)},,B")
-  profile = Profile(Surveys { native: line, on: line, off: line }, 10_000) catch _ {
-    panic("the surveys can be aligned")
-  }
-
-  Plot(profile, width).x
+  line = csv_survey("{in_meters(from)},-600,A\n{in_meters(to)},,B")
+  Plot(profile_of_one(line), width).x
 }
 
 test "a line of 1 km or more ends within 20 pixels of the plot's edges" (

@@ -1,11 +1,4 @@
-import ./survey { Reading }
-
-fn walk(readings: [(Int, Int)], markers: [(Text, Int)]) -> Survey {
-  Survey {
-    readings: readings.map(((at, potential)) => Reading { at, potential }),
-    markers: Map.of_pairs(markers),
-  }
-}
+import ./samples { survey_of }
 
 fn shaded(profile: Profile) -> List<(Int, Int)> {
   profile.shortfalls.map(found => (found.stretch.from, found.stretch.to))
@@ -13,15 +6,15 @@ fn shaded(profile: Profile) -> List<(Int, Int)> {
 
 test "the shift is taken after alignment" {
   // The native dip at 5 belongs at 10, where the off reading would otherwise pass.
-  native = walk([(0, -600), (5, -700), (10, -600)], [("A", 0), ("B", 10)])
-  current = walk([(0, -750), (10, -750), (20, -750)], [("A", 0), ("B", 20)])
+  native = survey_of([(0, -600), (5, -700), (10, -600)], [("A", 0), ("B", 10)])
+  current = survey_of([(0, -750), (10, -750), (20, -750)], [("A", 0), ("B", 20)])
   expect shaded(Profile(Surveys { native, on: current, off: current }, 10)) == [(10, 10)]
 }
 
 test "the on survey is aligned to the off one, and lends it markers" {
-  native = walk([(0, -600), (30, -600)], [("A", 0), ("B", 30)])
-  on = walk([(0, -900), (10, -900), (20, -900)], [("A", 0), ("B", 10), ("C", 20)])
-  off = walk([(0, -800)], [("A", 0), ("C", 40)])
+  native = survey_of([(0, -600), (30, -600)], [("A", 0), ("B", 30)])
+  on = survey_of([(0, -900), (10, -900), (20, -900)], [("A", 0), ("B", 10), ("C", 20)])
+  off = survey_of([(0, -800)], [("A", 0), ("C", 40)])
   profile = Profile(Surveys { native, on, off }, 100)
   expect profile.on.points.map(point => point.at) == [0, 20, 40]
   expect profile.native.points.map(point => point.at) == [0, 20]
@@ -35,9 +28,9 @@ test "the on survey is aligned to the off one, and lends it markers" {
 
 // Each crew passed its posts in order, but by this year's two wheels C comes before B.
 test "surveys are refused if a lent marker lands on the wrong side of another" {
-  native = walk([(0, -600)], [("A", 0), ("B", 1), ("C", 2)])
-  on = walk([(0, -900)], [("A", 0), ("C", 2)])
-  off = walk([(0, -700)], [("A", 0), ("B", 3)])
+  native = survey_of([(0, -600)], [("A", 0), ("B", 1), ("C", 2)])
+  on = survey_of([(0, -900)], [("A", 0), ("C", 2)])
+  off = survey_of([(0, -700)], [("A", 0), ("B", 3)])
   expect Profile(Surveys { native, on, off }, 3) fails Misaligned {
     survey: :native,
     reason: :out_of_order("B", "C"),
@@ -47,9 +40,9 @@ test "surveys are refused if a lent marker lands on the wrong side of another" {
 
 test "a marker in one survey is listed, and moves nothing" (kind: Kind, at: i8) {
   plain = Surveys {
-    native: walk([(0, -600), (5, -700), (10, -600)], [("A", 0), ("B", 10)]),
-    on: walk([(1, -900), (9, -900), (22, -900)], [("A", 1), ("B", 22)]),
-    off: walk([(0, -750), (10, -750), (20, -750)], [("A", 0), ("B", 20)]),
+    native: survey_of([(0, -600), (5, -700), (10, -600)], [("A", 0), ("B", 10)]),
+    on: survey_of([(1, -900), (9, -900), (22, -900)], [("A", 1), ("B", 22)]),
+    off: survey_of([(0, -750), (10, -750), (20, -750)], [("A", 0), ("B", 20)]),
   }
 
   var marked = copy plain
@@ -75,9 +68,9 @@ test "a marker in one survey is listed, and moves nothing" (kind: Kind, at: i8) 
 
 test "an end is unknown if any survey's reading or post is more than a step beyond the off ones" {
   (at, unknown) = each((-10, List<(Int, Int)>()), (-11, [(-11, 0)]), (10, []), (11, [(0, 11)]))
-  plain = walk([(0, -600)], [("A", 0)])
-  with_post = walk([(0, -600)], [("A", 0), ("B", at)])
-  with_reading = walk([(min(at, 0), -600), (max(at, 0), -600)], [("A", 0)])
+  plain = survey_of([(0, -600)], [("A", 0)])
+  with_post = survey_of([(0, -600)], [("A", 0), ("B", at)])
+  with_reading = survey_of([(min(at, 0), -600), (max(at, 0), -600)], [("A", 0)])
   surveys = each(
     Surveys { native: with_reading, on: plain, off: plain },
     Surveys { native: plain, on: with_reading, off: plain },
@@ -120,7 +113,8 @@ test "shading matches a plain model" (steps: List<Step>) {
     }
   }
 
-  current = walk(off.map(((i, mv)) => (20 * i, mv)), [("A", 0), ("B", 20 * line.size)])
-  before = walk(native.map(((i, mv)) => (7 + 10 * i, mv)), [("A", 7), ("B", 7 + 10 * line.size)])
+  current = survey_of(off.map(((i, mv)) => (20 * i, mv)), [("A", 0), ("B", 20 * line.size)])
+  before =
+    survey_of(native.map(((i, mv)) => (7 + 10 * i, mv)), [("A", 7), ("B", 7 + 10 * line.size)])
   expect shaded(Profile(Surveys { native: before, on: current, off: current }, 30)) == expected
 }

@@ -1,16 +1,17 @@
-import ./survey { Markers, Reading, Survey }
+import ./samples { even_survey, survey_of }
+import ./survey { Survey }
 
 // Where each survey has one marker, if it has it. There are few spots, so that many coincide.
 type Spot = Int where 0 <= it <= 3
 type Sighting { native: Spot?, on: Spot?, off: Spot? }
 
-fn survey_with(sightings: [Sighting], spot: fn(Sighting) -> Spot?) -> Survey {
-  var markers: Markers = Map()
+fn sighted_by(sightings: [Sighting], spot: fn(Sighting) -> Spot?) -> Survey {
+  var markers = List<(Text, Int)>()
   for i, sighting in sightings {
-    if spot(sighting) is some(at) { markers["M{i}"] = 1000 * at }
+    if spot(sighting) is some(at) { markers.push(("M{i}", 1000 * at)) }
   }
 
-  Survey { readings: [Reading { at: 0, potential: -600 }], markers }
+  survey_of([(0, -600)], markers)
 }
 
 // Returns every reason that could truly be given for refusing to align the `kind` survey. Where the
@@ -58,9 +59,9 @@ test "a refusal gives a true reason, and says which places are estimates" (
   sightings: [Sighting; 3],
 ) {
   surveys = Surveys {
-    native: survey_with(sightings, sighting => sighting.native),
-    on: survey_with(sightings, sighting => sighting.on),
-    off: survey_with(sightings, sighting => sighting.off),
+    native: sighted_by(sightings, sighting => sighting.native),
+    on: sighted_by(sightings, sighting => sighting.on),
+    off: sighted_by(sightings, sighting => sighting.off),
   }
 
   _ = Profile(surveys, 1) catch e {
@@ -77,17 +78,6 @@ table Level | millivolts: Int {
   logger    | -9999
 }
 
-// Each reading is a meter after the one before.
-fn survey_of(levels: [Level]) -> Survey {
-  Survey {
-    readings: List.filled_by(levels.size, i => Reading {
-      at: 1000 * i,
-      potential: levels[i].millivolts,
-    }),
-    markers: Map.of_pairs([("A", 0)]),
-  }
-}
-
 type Levels = List<Level> where it.size > 0
 
 test "just the off readings below -3000 mV are counted, in one last warning" (
@@ -95,7 +85,12 @@ test "just the off readings below -3000 mV are counted, in one last warning" (
   on: Levels,
   off: Levels,
 ) {
-  surveys = Surveys { native: survey_of(native), on: survey_of(on), off: survey_of(off) }
+  surveys = Surveys {
+    native: even_survey(1000, native.map(level => level.millivolts)),
+    on: even_survey(1000, on.map(level => level.millivolts)),
+    off: even_survey(1000, off.map(level => level.millivolts)),
+  }
+
   lines = warnings(Profile(surveys, 1000), maybe_cut: Set())
   first = off.find_where(level => level is :beyond | :logger)
   expect lines.count(line => line.contains("are they real?")) == Int(first is not none)
