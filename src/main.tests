@@ -5,8 +5,10 @@ import server/scenarios { CommandResult, check_all_or_nothing, read_file, run_co
 import ./chart { Chart, are_close }
 
 const header = "chainage_m,potential_mv,marker\n"
+const noted_header = "chainage_m,potential_mv,marker,note\n"
 const surveys = "--native native.csv --on on.csv --off off.csv"
 
+// The machine starts with three sound surveys, in which only the reading at 6 m is short.
 fn with_surveys(scene: fn()) {
   scenarios.run(
     main,
@@ -18,6 +20,41 @@ fn with_surveys(scene: fn()) {
     ],
     scene,
   )
+}
+
+// Writes the three surveys from their rows, and runs the command on them.
+fn run_on(native: Str, on: Str, off: Str, options: Str = "-o profile.svg") -> CommandResult {
+  write_file("native.csv", "{header}{native}\n")
+  write_file("on.csv", "{header}{on}\n")
+  write_file("off.csv", "{header}{off}\n")
+  run_command("{surveys} {options}")
+}
+
+// Runs the command with --list, and returns the lines under the header.
+fn listed(native: Str, on: Str, off: Str, options: Str = "") -> List<Text> {
+  result = run_on(native, on, off, "--list {options}")
+  expect result.exit_code == 0 and result.stdout.ends_with("\n") and not result.stdout.has('\r')
+
+  lines = result.stdout.lines()
+  expect lines[0]
+    == "status,rank,from_m,to_m,length_m,worst_m,shift_mv,native_mv,off_mv,on_mv,marker,offset_m"
+  lines[1..].map(line => copy line)
+}
+
+// A run that saves its picture, with just these warnings.
+fn warned(warnings: [Text]) -> CommandResult {
+  CommandResult { stderr: warnings.map(warning => "shift-profile: {warning}\n").join("") }
+}
+
+// A run that stops with this message, and prints nothing else.
+fn refused(message: Str, exit_code: Int = 1) -> CommandResult {
+  CommandResult { exit_code, stderr: "shift-profile: {message}\n" }
+}
+
+// Returns the whole number of meters that's at this pixel.
+fn meters(chart: Chart, x: F64) -> Int {
+  List.filled_by(51, at => at).first_where(at => are_close(chart.x(1000 * at), x))
+    else panic("{x} isn't at a whole meter")
 }
 
 test "prints the picture, or saves the same one" with scenarios {
@@ -76,12 +113,6 @@ test "a picture with a little of everything is the same, byte for byte" with sce
   })
 }
 
-// Returns the whole number of meters that's at this pixel.
-fn meters(chart: Chart, x: F64) -> Int {
-  List.filled_by(51, at => at).first_where(at => are_close(chart.x(1000 * at), x))
-    else panic("{x} isn't at a whole meter")
-}
-
 fn expect_trace(chart: Chart, key: Str, pieces: [List<(Int, Int)>]) {
   drawn = chart.trace(key)
   expect drawn.map(piece => piece.size) == pieces.map(piece => piece.size)
@@ -97,7 +128,7 @@ test "a picture is saved whole or not at all" with scenarios {
 test "never saves over a survey" with scenarios {
   with_surveys(() => {
     expect run_command("{surveys} -o ./{each("native", "on", "off")}.csv")
-      == CommandResult { exit_code: 2, stderr: "shift-profile: --out is one of the surveys\n" }
+      == refused("--out is one of the surveys", exit_code: 2)
   })
 }
 
@@ -178,19 +209,6 @@ test "pipe beyond the off survey's last reading is reported and hatched" with sc
     expect Chart(result.stdout).bands("unknown").map(band => band.title)
       == ["Shift unknown from 1 to 12 m"]
   })
-}
-
-// Writes the three surveys from their rows, and runs the command on them.
-fn run_on(native: Str, on: Str, off: Str, options: Str = "-o profile.svg") -> CommandResult {
-  write_file("native.csv", "{header}{native}\n")
-  write_file("on.csv", "{header}{on}\n")
-  write_file("off.csv", "{header}{off}\n")
-  run_command("{surveys} {options}")
-}
-
-// A run that saves its picture, with just these warnings.
-fn warned(warnings: [Text]) -> CommandResult {
-  CommandResult { stderr: warnings.map(warning => "shift-profile: {warning}\n").join("") }
 }
 
 test "warns of a survey in which more than half of the readings are above 0 mV" with scenarios {
@@ -335,17 +353,14 @@ test "the picture names just the kinds of warning that were given" with scenario
 test "refuses surveys that can't be aligned" with scenarios {
   with_surveys(() => {
     write_file("native.csv", "{header}0,-600,B\n10,-600,A\n")
-    expect run_command(surveys) == CommandResult {
-      exit_code: 1,
-      stderr: "shift-profile: can't align the native survey with this year's: "
-        + "markers B and A aren't in the same order in both\n",
-    }
+    expect run_command(surveys) == refused(
+      "can't align the native survey with this year's: "
+        + "markers B and A aren't in the same order in both"
+    )
 
     write_file("on.csv", "{header}0,-900,\n")
-    expect run_command(surveys) == CommandResult {
-      exit_code: 1,
-      stderr: "shift-profile: can't align the on survey with the off survey: they share no marker\n",
-    }
+    expect run_command(surveys)
+      == refused("can't align the on survey with the off survey: they share no marker")
   })
 }
 
@@ -354,10 +369,6 @@ test "refuses a native survey that shares no marker with this year's" with scena
     expect run_on("0,-600,X\n10,-600,Y", "0,-900,A\n10,-900,B", "0,-750,A\n10,-750,B", "--list")
       == refused("can't align the native survey with this year's: they share no marker")
   })
-}
-
-fn refused(message: Str) -> CommandResult {
-  CommandResult { exit_code: 1, stderr: "shift-profile: {message}\n" }
 }
 
 test "says so if two markers are at one spot in one survey and apart in the other" with scenarios {
@@ -399,13 +410,11 @@ test "says so if a refusal rests on a marker's estimated place" with scenarios {
 test "says which file is wrong or missing" with scenarios {
   with_surveys(() => {
     expect run_command("--native x --on on.csv --off off.csv")
-      == CommandResult { exit_code: 2, stderr: "shift-profile: \"x\": no such file or folder\n" }
+      == refused("\"x\": no such file or folder", exit_code: 2)
 
     write_file("native.csv", "{header}0,-0.6,A\n")
-    expect run_command(surveys) == CommandResult {
-      exit_code: 1,
-      stderr: "shift-profile: native.csv: line 2: the potential must be whole millivolts\n",
-    }
+    expect run_command(surveys)
+      == refused("native.csv: line 2: the potential must be whole millivolts")
   })
 }
 
@@ -443,17 +452,6 @@ test "an unreadable survey exits with 2, whatever is wrong with it or with --out
     expect result.exit_code == 2 and result.stderr.starts_with("shift-profile: \"{name}\": ")
     expect read_file("old.svg") == "last year's" and read_file("new.svg") is none
   })
-}
-
-// Runs the command with --list, and returns the lines under the header.
-fn listed(native: Str, on: Str, off: Str, options: Str = "") -> List<Text> {
-  result = run_on(native, on, off, "--list {options}")
-  expect result.exit_code == 0 and result.stdout.ends_with("\n") and not result.stdout.has('\r')
-
-  lines = result.stdout.lines()
-  expect lines[0]
-    == "status,rank,from_m,to_m,length_m,worst_m,shift_mv,native_mv,off_mv,on_mv,marker,offset_m"
-  lines[1..].map(line => copy line)
 }
 
 test "--list prints the short and unknown stretches in place of the picture" with scenarios {
@@ -839,8 +837,6 @@ test "impossible readings come last, in the warnings and in the words" with scen
       == "Check the surveys: minus signs, on against off, marker distances, impossible readings."
   })
 }
-
-const noted_header = "chainage_m,potential_mv,marker,note\n"
 
 test "refuses a survey whose ditto marks would swallow readings" with scenarios {
   with_surveys(() => {
