@@ -47,7 +47,7 @@ pub fn warned(warnings: [Text]) -> CommandResult {
 }
 
 // A run that stops with this message, and prints nothing else.
-fn refused(message: Str, exit_code: Int = 1) -> CommandResult {
+pub fn refused(message: Str, exit_code: Int = 1) -> CommandResult {
   CommandResult { exit_code, stderr: "shift-profile: {message}\n" }
 }
 
@@ -55,6 +55,13 @@ fn refused(message: Str, exit_code: Int = 1) -> CommandResult {
 fn meters(chart: Chart, x: F64) -> Int {
   List.filled_by(51, at => at).first_where(at => are_close(chart.x(1000 * at), x))
     else panic("{x} isn't at a whole meter")
+}
+
+// Returns each name that can be neither read nor written.
+pub fn each_bad_name() -> Text {
+  file_details.make_symlink("loop", "loop")
+  io.make_folders("folder")
+  each("loop", "loop/x", "x".repeat(300), "nowhere/x", "on.csv/x", "folder")
 }
 
 test "prints the picture, or saves the same one" with scenarios {
@@ -154,15 +161,6 @@ test "--width is from 1,100 to 1,000,000" with scenarios {
   })
 }
 
-test "a refused run leaves the last picture alone" with scenarios {
-  with_surveys(() => {
-    write_file("profile.svg", "last year's")
-    write_file("{each("native", "on", "off")}.csv", "{header}{each("0,-600,Z", "0,?,A")}\n")
-    expect run_command("{surveys} -o profile.svg").exit_code == 1
-    expect read_file("profile.svg") == "last year's"
-  })
-}
-
 test "--gap decides which readings have a native potential" with scenarios {
   with_surveys(() => {
     write_file("native.csv", "{header}0,-600,A\n10.001,-600,B\n")
@@ -170,74 +168,6 @@ test "--gap decides which readings have a native potential" with scenarios {
       == "shift-profile: the shift is unknown from 0 to 12 m, for lack of native or off readings\n"
     expect run_command("{surveys} --gap 10.001").stderr == ""
     expect run_command("{surveys} --gap 0").exit_code == 2
-  })
-}
-
-test "refuses surveys that can't be aligned" with scenarios {
-  with_surveys(() => {
-    write_file("native.csv", "{header}0,-600,B\n10,-600,A\n")
-    expect run_command(surveys) == refused(
-      "can't align the native survey with this year's: "
-        + "markers B and A aren't in the same order in both"
-    )
-
-    write_file("on.csv", "{header}0,-900,\n")
-    expect run_command(surveys)
-      == refused("can't align the on survey with the off survey: they share no marker")
-  })
-}
-
-test "refuses a native survey that shares no marker with this year's" with scenarios {
-  with_surveys(() => {
-    expect run_on("0,-600,X\n10,-600,Y", "0,-900,A\n10,-900,B", "0,-750,A\n10,-750,B", "--list")
-      == refused("can't align the native survey with this year's: they share no marker")
-  })
-}
-
-test "says so if two markers are at one spot in one survey and apart in the other" with scenarios {
-  with_surveys(() => {
-    together = "0,-600,A\n5,-600,B\n5,,C\n10,-600,D"
-    (on, off) = ("0,-950,A\n5,-950,B\n6,,C\n10,-950,D", "0,-750,A\n5,-750,B\n6,,C\n10,-750,D")
-    expect run_on(together, on, off) == refused(
-      "can't align the native survey with this year's: "
-        + "markers B and C are at one spot in the native survey and apart in this year's"
-    )
-    expect run_on(on, together, off) == refused(
-      "can't align the on survey with the off survey: "
-        + "markers B and C are at one spot in the on survey and apart in the off survey"
-    )
-  })
-}
-
-// Each crew passed its posts in order, but the on survey puts B beyond the off survey's C.
-test "says so if a refusal rests on a marker's estimated place" with scenarios {
-  with_surveys(() => {
-    expect run_on(
-      "0,-600,A\n50,,B\n52,,C\n100,-600,D",
-      "0,-950,A\n53,,B\n100,-950,D",
-      "0,-750,A\n52,,C\n100,-750,D",
-    )
-      == refused(
-        "can't align the native survey with this year's: markers B and C aren't in the same order "
-          + "in both; the place of B is estimated from the on survey"
-      )
-
-    expect run_on("0,-600,A\n5,,B\n5,,C", "0,-950,A\n5,,B\n6,,C", "0,-750,A") == refused(
-      "can't align the native survey with this year's: markers B and C are at one spot in the "
-        + "native survey and apart in this year's; the place of B is estimated from the on survey; "
-        + "the place of C is estimated from the on survey"
-    )
-  })
-}
-
-test "says which file is wrong or missing" with scenarios {
-  with_surveys(() => {
-    expect run_command("--native x --on on.csv --off off.csv")
-      == refused("\"x\": no such file or folder", exit_code: 2)
-
-    write_file("native.csv", "{header}0,-0.6,A\n")
-    expect run_command(surveys)
-      == refused("native.csv: line 2: the potential must be whole millivolts")
   })
 }
 
@@ -250,30 +180,12 @@ test "an --out that can't be looked up is a picture that can't be written" with 
   })
 }
 
-// Returns each name that can be neither read nor written.
-fn each_bad_name() -> Text {
-  file_details.make_symlink("loop", "loop")
-  io.make_folders("folder")
-  each("loop", "loop/x", "x".repeat(300), "nowhere/x", "on.csv/x", "folder")
-}
-
 test "a bad --out exits with 3, whatever is wrong with it" with scenarios {
   with_surveys(() => {
     name = each_bad_name()
     result = run_command("{surveys} -o {name}")
     expect result.exit_code == 3 and result.stdout == ""
     expect result.stderr.starts_with("shift-profile: can't write the picture: \"{name}")
-  })
-}
-
-test "an unreadable survey exits with 2, whatever is wrong with it or with --out" with scenarios {
-  with_surveys(() => {
-    write_file("old.svg", "last year's")
-    name = each_bad_name()
-    options = surveys.replace("{each("native", "on", "off")}.csv", name)
-    result = run_command("{options} -o {each("old.svg", "new.svg", "loop/out.svg")}")
-    expect result.exit_code == 2 and result.stderr.starts_with("shift-profile: \"{name}\": ")
-    expect read_file("old.svg") == "last year's" and read_file("new.svg") is none
   })
 }
 
@@ -414,14 +326,6 @@ test "no list is printed if the picture can't be saved" with scenarios {
     result = run_command("{surveys} --list --out {each_bad_name()}")
     expect result.exit_code == 3 and result.stdout == ""
     expect result.stderr.starts_with("shift-profile: can't write the picture: ")
-  })
-}
-
-test "no list is printed if the surveys are refused" with scenarios {
-  with_surveys(() => {
-    write_file("{each("native", "on", "off")}.csv", "{header}{each("0,-600,Z", "0,?,A")}\n")
-    result = run_command("{surveys} --list")
-    expect result.exit_code == 1 and result.stdout == "" and result == run_command(surveys)
   })
 }
 
@@ -590,60 +494,5 @@ test "--halfway doesn't reach into pipe that's hatched for lack of native readin
         "total short,,,,2,,,,,,,",
         "total unknown,,,,6,,,,,,,",
       ]
-  })
-}
-
-test "refuses a survey whose ditto marks would swallow readings" with scenarios {
-  with_surveys(() => {
-    rows = "0,-750,A,\n2,-750,,clay\n4,-750,,\"\n6,-620,,\n8,-620,,\"\n10,-750,B,\n"
-    write_file("off.csv", "{noted_header}{rows}")
-    expect run_command("{surveys} --list")
-      == refused("off.csv: line 4: a quoted cell runs over other rows")
-
-    write_file(
-      "native.csv",
-      "note,chainage_m,potential_mv,marker\r\nclay,0,-600,A\r\n\",4,-700,\r\n\",6,-600,\r\n"
-        + ",10,-600,B\r\n",
-    )
-    expect run_command("{surveys} --list")
-      == refused("native.csv: line 3: a quoted cell runs over other rows")
-  })
-}
-
-test "the commas between other ditto marks count toward a swallowed row's" with scenarios {
-  with_surveys(() => {
-    write_file(
-      "off.csv",
-      "chainage_m,potential_mv,marker,soil,sky,note\n"
-        + "0,-750,A,,,\n4,-750,,\",\",\"\n6,-620,,,\",\n10,-750,B,,,\n",
-    )
-    expect run_command("{surveys} --list")
-      == refused("off.csv: line 3: a quoted cell runs over other rows")
-  })
-}
-
-test "refuses two readings at one chainage, however it's written" with scenarios {
-  with_surveys(() => {
-    write_file("off.csv", "{header}0,-750,A\n2.5,-650,\n2.50,-750,\n10,-750,B\n")
-    expect run_command("{surveys} --list") == refused("off.csv: there are two readings at 2.5 m")
-  })
-}
-
-test "a note may have many commas on one line, or a few on several" with scenarios {
-  with_surveys(() => {
-    write_file("on.csv", "{header}0,-900,A\n10,-900,B\n")
-    write_file(
-      "off.csv",
-      "{noted_header}0,-750,A,\n4,-750,,\"clay, wet,\nby the ditch\"\n"
-        + "6,-620,,\"rock, dry, steep, fenced\"\n8,-620,,\n10,-750,B,\n",
-    )
-    result = run_command("{surveys} --list")
-    expect result.exit_code == 0 and result.stderr == ""
-    expect result.stdout.lines()[1..] == [
-      "short,1,6,8,2,6,20,-600,-620,-900,B,-4",
-      "total short,,,,2,,,,,,,",
-      "total unknown,,,,0,,,,,,,",
-      "whole line,,0,10,10,,,,,,,",
-    ]
   })
 }
