@@ -10,6 +10,15 @@ expect_count() {
   [ "$count" = "$1" ] || { echo "expected $1 of '$2' in $3, but got $count"; exit 1; }
 }
 
+# Runs a command that has to exit with this code, and leaves its standard error in the file `refusal`.
+expect_exit() {
+  expected=$1
+  shift
+  status=0
+  "$@" 2> refusal || status=$?
+  [ "$status" = "$expected" ] || { echo "expected exit code $expected from $*, but got $status" >&2; exit 1; }
+}
+
 sh "$make_surveys"
 draw > printed.svg 2> warnings
 draw --out saved.svg 2> /dev/null
@@ -42,22 +51,16 @@ expect_count 1 '>Check the surveys: on against off.<' swapped.svg
 ln -s off.csv soft.svg
 ln off.csv hard.svg
 for link in soft.svg hard.svg; do
-  status=0
-  draw --out "$link" 2> refusal || status=$?
-  [ "$status" = 2 ]
+  expect_exit 2 draw --out "$link"
   expect_count 1 'is one of the surveys' refusal
 done
 
 # A link loop is blamed on the option that names it.
 ln -s loop loop
-status=0
-draw --out loop 2> refusal || status=$?
-[ "$status" = 3 ]
+expect_exit 3 draw --out loop
 expect_count 1 "can't write the picture" refusal
 
-status=0
-"$PROGRAM" --native native.csv --on on.csv --off loop --out saved.svg 2> refusal || status=$?
-[ "$status" = 2 ]
+expect_exit 2 "$PROGRAM" --native native.csv --on on.csv --off loop --out saved.svg
 cmp printed.svg saved.svg
 
 # Half a million readings in each survey, with a post every 300 m and two that aren't shared.
@@ -105,13 +108,13 @@ cut -d, -f1,6- many-0.csv > spots.csv
 cut -d, -f1,6- halfway.csv | cmp - spots.csv
 
 # A list that can't be printed exits with 3, whether the disk is full or the reader has gone.
-status=0
-draw --list > /dev/full 2> refusal || status=$?
-[ "$status" = 3 ]
+expect_exit 3 draw --list > /dev/full
 expect_count 1 "can't write the list" refusal
 
-{ draw --list 2> refusal || echo "$?" > status; } | head -n 1 > /dev/null
-[ "$(cat status)" = 3 ]
+mkfifo pipe
+head -n 1 < pipe > /dev/null &
+expect_exit 3 draw --list > pipe
+wait
 expect_count 1 "can't write the list" refusal
 
 # Half a million rows: near misses by turns, then a logger's -9999, in a file with no last line end.
@@ -133,7 +136,5 @@ expect_count 1 "^<path [^>]* opacity='0.24'/>$" crowded.svg
 
 # Two ditto marks would swallow all but a few of those rows.
 sed '3s/^/"/; 499999s/^/"/' on.csv > dittos.csv
-status=0
-"$PROGRAM" --native native.csv --on dittos.csv --off off.csv 2> refusal || status=$?
-[ "$status" = 1 ]
+expect_exit 1 "$PROGRAM" --native native.csv --on dittos.csv --off off.csv
 [ "$(cat refusal)" = 'shift-profile: dittos.csv: line 3: a quoted cell runs over other rows' ]
