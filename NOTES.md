@@ -24,18 +24,19 @@ These are the ones that neither SPEC.md nor README.md gives.
 - The rule on ditto marks covers every cell, even in the header or a skipped row, and a carriage return counts as a line break. The other cells whose commas count are those on one line that begin and end with a comma. The message gives the line where the row begins.
 
 **Alignment**
-- A marker of the on or the off survey counts as this year's. An estimated place counts like any other, so it can stop a run though each crew passed its posts in order. A refusal over two markers says which of their places are estimated.
-- Two shared markers at one spot are refused only if that's in the survey that's being aligned, and they're apart in the other.
+- A marker's estimated place counts like any other, so it can stop a run though each crew passed its posts in order. A refusal over two markers says which of their places are estimated.
+- Two shared markers contradict each other if they're in a different order, or if they're at one spot in the survey that's being aligned and apart in the other. The refusal says which.
 - Warnings and ticks give chainage after alignment.
 
 **Shading and hatching**
 - An off potential that's 150 mV *less* negative than native has a shift of -150 mV, and is shaded.
-- The native and on potentials at an off reading are interpolated between their two neighbors. If alignment squeezes several readings onto that very spot, the first one counts.
+- The native and on potentials at an off reading are interpolated between their two neighbors, never across a gap or beyond the ends, and are compared with no rounding. If alignment squeezes several readings onto that very spot, the first one counts.
 - A gap in the on survey breaks the on trace, and ends no stretch.
 - A hatched stretch reaches to the nearest readings whose shift is known, or else to the end of the line.
 
 **Warnings**
-- There's a line for each survey with missing signs, and for each two markers whose distance is in doubt. Of markers at one spot, any may be named.
+- The doubts are in the order of README.md's table. Within a kind, and among files that end in a digit, native comes before on, and on before off.
+- There's a line for each survey with missing signs, and for each two markers whose distance is in doubt, in order of chainage. Of markers at one spot, any may be named.
 - There's one line for all the impossible readings, with their count and the lowest chainage among them. Native and on readings have no such limit.
 
 **The picture**
@@ -49,4 +50,5 @@ These are the ones that neither SPEC.md nor README.md gives.
 **Output**
 - `--out` is saved whole or not at all, and may not be one of the surveys. One that can't even be looked up exits with 3, before the surveys are checked, unless one of them is unreadable.
 - A list that can't be printed exits with 3, even if its reader only stopped early, as `head` does. The saved picture stays.
+- Of two markers that are equally near a spot, the list names the one with the lower chainage, and then the first by Unicode code points.
 - A cell of the list is quoted only if it has a comma, a double quote, a line feed or a carriage return.

@@ -37,8 +37,8 @@ fn surveys_along(places: [Place]) -> Surveys {
   }
 }
 
-// The model follows README.md's table of the list's columns. It looks through every reading and
-// marker, and calls none of the code that makes the list.
+// The model follows the list's rules in README.md and NOTES.md. It looks through every reading
+// and marker, and calls none of the code that makes the list.
 fn model_potential(trace: Trace, at: Int) -> Int? {
   if trace.points.first_where(point => point.at == at) is some(point) { return point.potential }
 

@@ -1,7 +1,8 @@
 #!/bin/sh
-# Runs the built program, $PROGRAM, on the example surveys, and on a line of 1,000 km.
+# Runs the built program, $PROGRAM, on README.md's example, and on made-up lines of up to 1,000 km.
 set -eu
-make_surveys="$(dirname "$0")/../examples/make-surveys.sh"
+project="$(dirname "$0")/.."
+make_surveys="$project/examples/make-surveys.sh"
 
 draw() { "$PROGRAM" --native native.csv --on on.csv --off off.csv "$@"; }
 
@@ -10,7 +11,7 @@ expect_count() {
   [ "$count" = "$1" ] || { echo "expected $1 of '$2' in $3, but got $count"; exit 1; }
 }
 
-# Runs a command that has to exit with this code, and leaves its standard error in the file `refusal`.
+# Runs a command that has to exit with this code, and leaves its standard error in `refusal`.
 expect_exit() {
   expected=$1
   shift
@@ -18,6 +19,15 @@ expect_exit() {
   "$@" 2> refusal || status=$?
   [ "$status" = "$expected" ] || { echo "expected exit code $expected from $*, but got $status" >&2; exit 1; }
 }
+
+# README.md's indented lines are `stet build`, a command, and just what that command prints.
+sed -n 's/^    //p' "$project/README.md" > shown
+mkdir tmp
+cp "$PROGRAM" tmp/main
+cp -R "$project/examples" examples
+sh -c "$(sed -n 2p shown)" > printed 2>&1
+tail -n +3 shown | cmp - printed
+expect_count 1 'Short from 10 to 20 m' tmp/profile.svg
 
 sh "$make_surveys"
 draw > printed.svg 2> warnings
