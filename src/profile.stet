@@ -133,7 +133,7 @@ pub fn Profile.new(surveys: Surveys, max_step: Millimeters, halfway: Bool = fals
 
   claim if succeeds { rules.has_right_doubts(result, surveys, max_step) }
 
-  // These two are no rules. They let `halfway_keeps_each_stretch` compare two runs.
+  // These two aren't rules. They let `halfway_keeps_each_stretch` compare two runs.
   claim if succeeds { are_traces_of(result, surveys, max_step) }
   claim if succeeds { are_shortfalls_of(result, halfway) }
 

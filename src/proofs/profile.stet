@@ -12,8 +12,10 @@ proof fn traces_follow_markers(profile: Profile, surveys: Surveys, by: Alignment
   claim rules.passes_no_post(profile.off, surveys.off, profile.posts)
 
   moves_by_shared_markers(profile.native, surveys.native, by.native, by.current)
-  moves_by_shared_markers(profile.on, surveys.on, by.on, surveys.off.markers)
   moving_passes_no_post(profile.native, surveys.native, profile.posts, by.native, by.current)
+
+  // The on survey moves in the same way, against the off survey's markers.
+  moves_by_shared_markers(profile.on, surveys.on, by.on, surveys.off.markers)
   moving_passes_no_post(profile.on, surveys.on, profile.posts, by.on, surveys.off.markers)
 }
 
@@ -46,7 +48,6 @@ proof fn stretches_follow_walks(
 
   claim rules.has_right_stretches(profile, surveys, max_step, halfway)
 
-  prove is_rising(pairs)
   pairs_follow_walks(pairs, surveys, profile.native, profile.off, max_step)
   shading_follows_walks(pairs, native, off, halfway)
   hatching_follows_walks(pairs, line, profile.extent, native, off)
